@@ -1,0 +1,46 @@
+// The chore calendar as plain values, with nothing of the file's layout.
+import ./roommates { Day, Period, Roommates, date_of }
+
+// The limit only keeps sums from overflowing. Real chores are worth a few points.
+pub const max_points = 1_000_000
+pub type Points = Int where 0 <= it <= max_points
+
+// An open turn remembers whose it was, so that it can go back to them, or they can owe for it.
+pub type Holder = person(Text) | open(was: Text?)
+
+pub fn Holder.owner(self) -> Str? {
+  match self {
+    :person(name) => name
+    :open(some(name)) => name
+    :open(none) => none
+  }
+}
+
+// One chore in one week, which is one cell of the table.
+pub data Turn {
+  week: Day,  // The first of its seven days.
+  chore: Text,
+  effort: Points,
+  holder: Holder,
+  is_pinned: Bool = false,
+  has_remark: Bool = false,
+}
+
+pub fn days_of(week: Day) -> Period { Period { first: week, last: week + 6 } }
+
+pub fn is_past(week: Day, today: Day) -> Bool { days_of(week).last < today }
+
+// Whether the turn has to stay as it is, whatever has happened.
+pub fn Turn.is_fixed(self, today: Day) -> Bool { @is_pinned or is_past(@week, today) }
+
+pub fn Turn.label(self) -> Text { "{@chore}, week of {date_of(@week)}" }
+
+// Weeks and turns are in order of their dates.
+pub data Calendar { roommates: Roommates, weeks: List<Day>, turns: List<Turn> }
+
+// Whether someone is home on all of a week's days, apart from those that are over.
+pub fn Calendar.is_free(self, name: Str, week: Day, today: Day) -> Bool {
+  roommate = @roommates.get(name) else return false
+  if is_past(week, today) { return true }
+  roommate.is_home_throughout(Period { first: max(week, today), last: week + 6 })
+}
