@@ -1,0 +1,93 @@
+// Reads the lines outside the table, which say who lives here and when they're gone.
+import unicode
+import ./roommates { Day, Period, Roommate, Roommates, all_time, date_of }
+import ./syntax { Line, listed_name, single_spaced }
+
+pub data Statements { roommates: Roommates }
+
+type Direction = moves_in | moves_out
+data Move { day: Day, direction: Direction, line: Line }
+
+// A name with one of these in it would read as something else in a cell or a statement.
+const reserved_words: List<Text> = ["away", "moves", "owes", "open", "-"]
+const reserved_characters = ascii_set("|!():")
+
+// The lines can be in any order. One that isn't understood is refused, since it may be an absence.
+pub fn read(lines: [Line]) -> Statements {
+  var roommates = Roommates()
+  for line in lines {
+    if line.after_label("Roommates") is some(names) { add_roommates(edit roommates, names, line) }
+  }
+
+  var moves = Map<Text, List<Move>>()
+  for line in lines {
+    if line.statement().is_empty() or line.after_label("Roommates") is not none { continue }
+    words = unicode.words(line.statement())
+    verb_at = words.find_where(word => word is "away" | "moves") else fail not_understood(line)
+    name = line.read_name(roommates, words[..verb_at].join(" "))
+    match words[verb_at..] {
+      ["away", day] => roommates[name].absences.push(read_period(day, day, line))
+      ["away", first, "to", last] => roommates[name].absences.push(read_period(first, last, line))
+      ["moves", way, day] if way is "in" | "out" => {
+        direction: Direction = if way == "in" { :moves_in } else { :moves_out }
+        moves.get_or_insert(name, []).push(Move { day: line.read_day(day), direction, line })
+      }
+      else => fail not_understood(line)
+    }
+  }
+
+  for name, own_moves in moves { roommates[name].tenancies = tenancies(name, own_moves) }
+  Statements { roommates }
+}
+
+fn not_understood(line: Line) -> syntax.Mistake {
+  line.mistake(
+    "expected 'NAME away DATE to DATE', 'NAME moves in DATE', 'NAME moves out DATE', "
+      + "a row that begins with |, or a remark that begins with #"
+  )
+}
+
+fn add_roommates(edit roommates: Roommates, names: Str, line: Line) {
+  for typed in names.split(',') {
+    name = single_spaced(typed)
+    if name.is_empty() { continue }
+    if not is_usable_name(name) { fail line.mistake("'{name}' can't be used as a name") }
+    if listed_name(roommates, name) is not none { fail line.mistake("'{name}' is listed twice") }
+    roommates[name] = Roommate {}
+  }
+}
+
+fn is_usable_name(name: Str) -> Bool {
+  name.find_in(reserved_characters) is none
+    and not unicode.words(name).any(word => reserved_words.has(unicode.name_key(word)))
+}
+
+fn read_period(first_text: Str, last_text: Str, line: Line) -> Period {
+  first = line.read_day(first_text)
+  last = line.read_day(last_text)
+  if last < first { fail line.mistake("this absence ends before it begins") }
+  Period { first, last }
+}
+
+// Someone whose earliest move is out has lived here from the start.
+fn tenancies(name: Str, moves: [Move]) -> List<Period> {
+  in_order = moves.sorted_by(move => (move.day, Int(move.direction)))
+  var periods = List<Period>()
+  var since: Int? = if in_order[0].direction is :moves_out { all_time.first } else { none }
+  for move in in_order {
+    match (move.direction, since) {
+      (:moves_in, none) => since = move.day
+      (:moves_out, some(first)) => {
+        periods.push(Period { first, last: move.day })
+        since = none
+      }
+      (:moves_in, some(_)) =>
+        fail move.line.mistake("{name} already lives here on {date_of(move.day)}")
+      (:moves_out, none) =>
+        fail move.line.mistake("{name} has already moved out by {date_of(move.day)}")
+    }
+  }
+
+  if since is some(first) { periods.push(Period { first, last: all_time.last }) }
+  periods
+}

@@ -1,0 +1,50 @@
+import ./syntax { Mistake }
+
+// The text begins on line 2, after a list of roommates.
+fn read_text(text: Str) -> Statements {
+  whole = "Roommates: Anna, Jörg Peter\n{text}"
+  var lines = List<Line>()
+  for at, line in whole.lines() { lines.push(Line { number: at + 1, text: line }) }
+  read(lines)
+}
+
+fn mistake_in(text: Str) -> Text {
+  _ = read_text(text) catch mistake { return "{mistake.line_number}: {mistake.message}" }
+  "no mistake"
+}
+
+test "absences are read, however the name is typed" {
+  found = read_text("JÖRG  peter away 1970-01-02 to 5.1.1970 # Oma\n\n# hi\nanna away 1970-01-09")
+  expect found.roommates["Jörg Peter"].absences == [Period { first: 1, last: 4 }]
+  expect found.roommates["Anna"] == Roommate { absences: [Period { first: 8, last: 8 }] }
+}
+
+test "a roommate can be listed after their dates" {
+  found = read_text("Ben moves in 1970-01-03\nRoommates: Ben")
+  expect found.roommates.keys() == ["Anna", "Jörg Peter", "Ben"]
+  expect found.roommates["Ben"].tenancies == [Period { first: 2, last: all_time.last }]
+}
+
+test "someone can move out and back in, in any order of lines" {
+  found = read_text("Anna moves out 30.1.1970\nAnna moves in 20.1.1970\nAnna moves out 10.1.1970")
+  expect found.roommates["Anna"].tenancies
+    == [Period { first: all_time.first, last: 9 }, Period { first: 19, last: 29 }]
+}
+
+test "a mistake is reported with its line" {
+  expect mistake_in("Ana away 2027-01-04") == "2: 'Ana' isn't listed after 'Roommates:'"
+  expect mistake_in("Anna away 5.1.2027 to 4.1.2027") == "2: this absence ends before it begins"
+  expect mistake_in("Anna away soon") == "2: 'soon' isn't a date like 2027-01-31 or 31.1.2027"
+  expect mistake_in("Roommates: anna") == "2: 'anna' is listed twice"
+  expect mistake_in("Roommates: Open") == "2: 'Open' can't be used as a name"
+  expect mistake_in("Roommates: Ben (new)") == "2: 'Ben (new)' can't be used as a name"
+  expect mistake_in("Anna moves in 1.1.2027\nAnna moves in 1.2.2027")
+    == "3: Anna already lives here on 2027-02-01"
+  expect mistake_in("Anna moves out 1.2.2027\nAnna moves out 1.1.2027")
+    == "2: Anna has already moved out by 2027-02-01"
+}
+
+test "a line that may be a mistyped absence is never skipped" {
+  line = each("Anna awya 2027-01-04", "Anna away 4.1.2027 and 8.1.2027", "Anna moves 4.1.2027")
+  expect read_text(line) fails Mistake { line_number: 2, .. }
+}
