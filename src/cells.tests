@@ -1,0 +1,17 @@
+import ./roommates { Roommate }
+
+fn holder_in(text: Str) -> Holder? { parse(text).holder(Map.of_pairs([("Anna", Roommate {})])) }
+
+test "a ! pins a cell, unless it's part of a remark" {
+  cell = parse(each(" Anna! ", "!Anna", "Anna ! (deal)", "Anna (deal)!"))
+  expect cell.is_pinned and cell.content == "Anna"
+  expect not parse("Anna (thanks!)").is_pinned
+}
+
+test "a cell holds a person, an open turn or nothing" {
+  expect holder_in(" anna (for Ben) ") == :person("Anna")
+  expect holder_in("everyone!") == :person("everyone")
+  expect holder_in("open") == :open(none)
+  expect holder_in("OPEN, was anna (help)") == :open("Anna")
+  expect holder_in(each("", " - ", "(holidays)")) is none
+}

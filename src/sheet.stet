@@ -1,0 +1,122 @@
+// Reads the whole file, and remembers where each turn is written.
+import unicode
+import ./calendar { Calendar, Points, Turn, days_of }
+import ./cells
+import ./roommates { Day, Roommates, date_of }
+import ./statements
+import ./syntax { Line, Mistake }
+
+// Where a turn is written: the index of its line, and of its cell among the parts between bars.
+pub data Place { line: Size, part: Size }
+
+// `places` has an item for each of the calendar's turns.
+pub data Sheet { calendar: Calendar, places: List<Place> }
+
+type Column = chore(name: Text, effort: Points) | remarks
+data Row { line_number: Int, week: Day, turns: List<(Turn, Place)> }
+
+const rule_characters = ascii_set("|-=:+ \t")
+
+// The date matters because a turn that can't change any more may name anyone.
+pub fn read(text: Str, today: Day) -> Sheet {
+  var table_lines = List<Line>(), other_lines = List<Line>()
+  for at, written in text.trim_prefix("\u{feff}").lines() {
+    line = Line { number: at + 1, text: unicode.trim(written) }
+    if line.text.starts_with("|") { table_lines.push(line) } else { other_lines.push(line) }
+  }
+
+  roommates = statements.read(other_lines).roommates
+  rows = read_rows(table_lines, roommates, today)
+  var turns = List<Turn>(), places = List<Place>()
+  for row in rows {
+    for (turn, place) in row.turns {
+      turns.push(turn)
+      places.push(place)
+    }
+  }
+
+  Sheet { calendar: Calendar { roommates, weeks: rows.map(row => row.week), turns }, places }
+}
+
+// Returns the rows in order of their dates. Each heading applies to the rows that follow it.
+fn read_rows(lines: [Line], roommates: Roommates, today: Day) -> List<Row> {
+  var heading: List<Column>? = none, rows = List<Row>()
+  for line in lines {
+    if line.text.trim_chars(rule_characters).is_empty() { continue }
+    texts = line.text.trim_prefix("|").trim_suffix("|").split('|').list()
+    if unicode.trim(texts[0]).equals_no_case_ascii("Week") {
+      heading = read_heading(line, texts[1..])
+    } else {
+      columns = heading else fail line.mistake(needs_heading)
+      rows.push(read_row(line, texts, columns, roommates, today))
+    }
+  }
+
+  if heading is none { fail Mistake { line_number: 1, message: needs_heading } }
+  rows.sort_by(row => row.week)
+  for at in 1..rows.size {
+    earlier = rows[at - 1]
+    if days_of(earlier.week).has(rows[at].week) {
+      message = "this overlaps the week of {date_of(earlier.week)} on line {earlier.line_number}"
+      fail Mistake { line_number: rows[at].line_number, message }
+    }
+  }
+
+  rows
+}
+
+const needs_heading = "expected a table that begins like '| Week | Kitchen (3) | Remarks |'"
+
+fn read_heading(line: Line, texts: [Str]) -> List<Column> {
+  var columns = List<Column>()
+  for text in texts {
+    cell = cells.parse(text)
+    if cell.content.equals_no_case_ascii("Remarks") {
+      columns.push(:remarks)
+      continue
+    }
+
+    if cell.is_pinned {
+      fail line.mistake("a ! can pin a turn or a week, but not a column")
+    }
+
+    points = cell.remark?.strip_suffix(")")
+      else fail line.mistake("'{cell.content}' needs its effort points, as in 'Kitchen (3)'")
+    if columns.any(column => column is :chore(name, _) and name == cell.content) {
+      fail line.mistake("there are two columns for '{cell.content}'")
+    }
+
+    columns.push(:chore(cell.content, line.read_points(unicode.trim(points))))
+  }
+
+  columns
+}
+
+// `texts` begins with the week's own cell, which `columns` leaves out.
+fn read_row(line: Line, texts: [Str], columns: [Column], roommates: Roommates, today: Day) -> Row {
+  // A lost or extra bar would shift the names to other chores.
+  lacks_only_remarks = texts.size == columns.size and columns.last() == :remarks
+  if texts.size != columns.size + 1 and not lacks_only_remarks {
+    fail line.mistake("expected {columns.size + 1} cells as in the heading, but found {texts.size}")
+  }
+
+  week_cell = cells.parse(texts[0])
+  week = line.read_day(week_cell.content)
+  var turns = List<(Turn, Place)>()
+  for at, column in columns {
+    :chore(chore, effort) = column else continue
+    cell = cells.parse(texts[at + 1])
+    holder = cell.holder(roommates) else continue
+    is_pinned = cell.is_pinned or week_cell.is_pinned
+    turn = Turn { week, chore, effort, holder, is_pinned, has_remark: cell.remark is not none }
+
+    // A mistyped name mustn't cost someone their turn.
+    if not turn.is_fixed(today) and holder.owner() is some(name) and not roommates.has(name) {
+      fail line.unknown_name(name)
+    }
+
+    turns.push((turn, Place { line: line.number - 1, part: at + 2 }))
+  }
+
+  Row { line_number: line.number, week, turns }
+}

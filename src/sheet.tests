@@ -1,0 +1,50 @@
+// The rows begin on line 3. Today is 1970-01-12, which is day 11.
+fn with_rows(rows: Str) -> Sheet {
+  read("Roommates: Anna, Ben\n| Week | Kitchen (3) | Trash (1) | Remarks |\n{rows}", 11)
+}
+
+fn mistake_in(text: Str) -> Text {
+  _ = read(text, 11) catch mistake { return "{mistake.line_number}: {mistake.message}" }
+  "no mistake"
+}
+
+test "a row has a turn for each cell with a name" {
+  sheet = with_rows("|---|:-:|\n| 1970-01-12 | - | ben (for Anna) | party! #1 |")
+  expect sheet.calendar.turns
+    == [Turn { week: 11, chore: "Trash", effort: 1, holder: :person("Ben"), has_remark: true }]
+  expect sheet.places == [Place { line: 3, part: 3 }]
+}
+
+test "a ! after the date pins the whole week" {
+  turns = with_rows("| 1970-01-12! | Anna | Ben\n| 1970-01-19 | Anna! | Ben |").calendar.turns
+  expect turns.map(turn => turn.is_pinned) == [true, true, true, false]
+}
+
+test "rows can be in any order, and under several headings" {
+  sheet = with_rows("| 1970-01-26 | Anna | |\n\n| Week | Windows (5) |\n| 1970-01-12 | Ben |")
+  expect sheet.calendar.weeks == [11, 25]
+  expect sheet.calendar.turns.map(turn => turn.chore) == ["Windows", "Kitchen"]
+  expect sheet.places == [Place { line: 5, part: 2 }, Place { line: 2, part: 2 }]
+}
+
+test "only a past or pinned turn can name someone who isn't listed" {
+  expect with_rows("| 1970-01-05 | Ute | |\n| 1970-01-12 | everyone! | |").calendar.turns.size == 2
+  expect with_rows("| 1970-01-12 | {each("Ana", "OPEN, was Ana")} | |") fails Mistake {
+    line_number: 3,
+    message: "'Ana' isn't listed after 'Roommates:'",
+  }
+}
+
+test "a table that could be misread is refused" {
+  expect mistake_in("") == "1: {needs_heading}"
+  expect mistake_in("\n| 1970-01-12 | - |") == "2: {needs_heading}"
+  expect mistake_in("| Week | Bath |") == "1: 'Bath' needs its effort points, as in 'Kitchen (3)'"
+  expect mistake_in("| Week | Bath (1) | Bath (2) |") == "1: there are two columns for 'Bath'"
+  expect mistake_in("| Week | Bath! (1) |") == "1: a ! can pin a turn or a week, but not a column"
+  expect mistake_in("| Week | Bath (1) |\n| 1970-01-12 |")
+    == "2: expected 2 cells as in the heading, but found 1"
+  expect mistake_in("| Week | Bath (1) | Remarks |\n| 1970-01-12 | | - | hi |")
+    == "2: expected 3 cells as in the heading, but found 4"
+  expect mistake_in("| Week |\n| 1970-01-12 |\n| 1970-01-18 |")
+    == "3: this overlaps the week of 1970-01-12 on line 2"
+}
