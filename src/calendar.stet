@@ -1,5 +1,5 @@
 // The chore calendar as plain values, with nothing of the file's layout.
-import ./roommates { Day, Period, Roommates, date_of }
+import ./roommates { Day, Period, Roommates, date_of, is_home_on }
 
 // The limit only keeps sums from overflowing. Real chores are worth a few points.
 pub const max_points = 1_000_000
@@ -38,9 +38,23 @@ pub fn Turn.label(self) -> Text { "{@chore}, week of {date_of(@week)}" }
 // Weeks and turns are in order of their dates.
 pub data Calendar { roommates: Roommates, weeks: List<Day>, turns: List<Turn> }
 
+// This is what the claims mean by being able to do a turn.
+pub spec fn can_do(calendar: Calendar, name: Str, week: Int, today: Int) -> Bool {
+  calendar.roommates.get(name) is some(roommate) and every day in week..week + 7 {
+    if day >= today { is_home_on(roommate, day) }
+  }
+}
+
 // Whether someone is home on all of a week's days, apart from those that are over.
 pub fn Calendar.is_free(self, name: Str, week: Day, today: Day) -> Bool {
+  claim result == can_do(self, name, week, today)
+
   roommate = @roommates.get(name) else return false
   if is_past(week, today) { return true }
   roommate.is_home_throughout(Period { first: max(week, today), last: week + 6 })
+}
+
+// Whether a turn in that week is in the hands of someone who can do it.
+pub fn Calendar.works(self, holder: Holder, week: Day, today: Day) -> Bool {
+  holder is :person(name) and @is_free(name, week, today)
 }

@@ -1,0 +1,67 @@
+import ./sheet
+import ./syntax
+
+// Mends a calendar whose weeks begin on 4, 11, 18 and 25 January 2027, and returns its rows. Rows
+// are separated by slashes, and the chores are worth 3 and 1 points. Today is in the first week.
+fn mended(rows: Str, dates: Str, today: Str = "6.1.2027") -> Text {
+  var text = "Roommates: Anna, Ben, Clara\n{dates}\n| Week | Kitchen (3) | Trash (1) |\n"
+  for at, row in rows.split('/').list() { text.add("| {4 + 7 * at}.1.2027 | {row} |\n") }
+  day = syntax.parse_day(today) else panic("today is a date")
+  calendar = sheet.read(text, day).calendar
+  holders = mend(calendar, day).holders
+  var weeks = List<Text>()
+  for week in calendar.weeks {
+    var names = List<Text>()
+    for at, turn in calendar.turns {
+      if turn.week == week { names.push(shown(holders[at])) }
+    }
+
+    weeks.push(names.join(" "))
+  }
+
+  weeks.join(" / ")
+}
+
+fn shown(holder: Holder) -> Text {
+  match holder {
+    :person(name) => name
+    :open(was) => "open:{was else ""}"
+  }
+}
+
+test "a turn goes to whoever has done the least by points, and not by turns" {
+  expect mended("Ben | Clara / - | Clara / Anna | -", "Anna away 20.1.2027", today: "18.1.2027")
+    == "Ben Clara / Clara / Clara"
+}
+
+test "turns that were just handed over count toward the next" {
+  expect mended("Anna | Anna / Anna | Anna", "Anna away 1.1.2027 to 1.2.2027")
+    == "Ben Clara / Clara Ben"
+}
+
+test "a tie goes to whoever has less to do that week" {
+  expect mended("- | Clara / Anna | Ben!", "Anna away 12.1.2027") == "Clara / Clara Ben"
+}
+
+test "a newcomer takes a share of a leaver's turns, and doesn't catch up on the past" {
+  dates = "Anna moves out 17.1.2027\nClara moves in 18.1.2027"
+  expect mended("Ben | Ben / Ben | Anna / Anna | - / Anna | -", dates)
+    == "Ben Ben / Ben Anna / Clara / Clara"
+  expect mended("Ben | Anna / Anna | Ben / Anna | - / Anna | -", dates)
+    == "Ben Anna / Anna Ben / Clara / Ben"
+}
+
+test "past weeks and pinned turns stay, even if their holder is away" {
+  expect mended("Anna | - / Anna! | Anna", "Anna away 1.1.2027 to 1.2.2027", today: "11.1.2027")
+    == "Anna / Anna Ben"
+}
+
+test "a turn that nobody can do is open" {
+  dates = "Anna away 10.1.2027\nBen moves out 9.1.2027\nClara moves in 7.1.2027"
+  expect mended("Anna | OPEN", dates) == "open:Anna open:"
+}
+
+test "an open turn goes back to its owner if it can, and otherwise to someone else" {
+  expect mended("Anna | - / OPEN, was Anna | OPEN", "") == "Anna / Anna Ben"
+  expect mended("Anna | - / OPEN, was Anna | -", "Anna away 12.1.2027") == "Anna / Ben"
+}
