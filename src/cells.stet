@@ -29,3 +29,19 @@ pub fn Cell.holder(self, roommates: Roommates) -> Holder? {
 
   :person(listed_name(roommates, @content) else @content)
 }
+
+fn holder_text(holder: Holder) -> Text {
+  match holder {
+    :person(name) => name
+    :open(some(name)) => "OPEN, was {name}"
+    :open(none) => "OPEN"
+  }
+}
+
+// Returns an unpinned cell with a new holder and the same remark, padded to `width` if it fits.
+pub fn rewrite(text: Str, holder: Holder, width: Int) -> Text {
+  indent = unicode.split_prefix_where(text, c => c.is_space()).0
+  remark = if parse(text).remark is some(words) { " ({words}" } else { "" }
+  margin = if text.ends_with(" ") { " " } else { "" }
+  unicode.pad_end("{indent}{holder_text(holder)}{remark}{margin}", width)
+}

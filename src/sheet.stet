@@ -7,12 +7,12 @@ import ./statements
 import ./syntax { Line, Mistake }
 
 // Where a turn is written: the index of its line, and of its cell among the parts between bars.
-pub data Place { line: Size, part: Size }
+pub data Place { line: Size, part: Size, heading_width: Int }
 
 // `places` has an item for each of the calendar's turns.
 pub data Sheet { calendar: Calendar, places: List<Place> }
 
-type Column = chore(name: Text, effort: Points) | remarks
+type Column = chore(name: Text, effort: Points, width: Int) | remarks
 data Row { line_number: Int, week: Day, turns: List<(Turn, Place)> }
 
 const rule_characters = ascii_set("|-=:+ \t")
@@ -82,11 +82,12 @@ fn read_heading(line: Line, texts: [Str]) -> List<Column> {
 
     points = cell.remark?.strip_suffix(")")
       else fail line.mistake("'{cell.content}' needs its effort points, as in 'Kitchen (3)'")
-    if columns.any(column => column is :chore(name, _) and name == cell.content) {
+    if columns.any(column => column is :chore(name, _, _) and name == cell.content) {
       fail line.mistake("there are two columns for '{cell.content}'")
     }
 
-    columns.push(:chore(cell.content, line.read_points(unicode.trim(points))))
+    effort = line.read_points(unicode.trim(points))
+    columns.push(:chore(cell.content, effort, unicode.display_width(text)))
   }
 
   columns
@@ -104,7 +105,7 @@ fn read_row(line: Line, texts: [Str], columns: [Column], roommates: Roommates, t
   week = line.read_day(week_cell.content)
   var turns = List<(Turn, Place)>()
   for at, column in columns {
-    :chore(chore, effort) = column else continue
+    :chore(chore, effort, heading_width) = column else continue
     cell = cells.parse(texts[at + 1])
     holder = cell.holder(roommates) else continue
     is_pinned = cell.is_pinned or week_cell.is_pinned
@@ -115,7 +116,7 @@ fn read_row(line: Line, texts: [Str], columns: [Column], roommates: Roommates, t
       fail line.unknown_name(name)
     }
 
-    turns.push((turn, Place { line: line.number - 1, part: at + 2 }))
+    turns.push((turn, Place { line: line.number - 1, part: at + 2, heading_width }))
   }
 
   Row { line_number: line.number, week, turns }

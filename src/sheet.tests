@@ -12,7 +12,7 @@ test "a row has a turn for each cell with a name" {
   sheet = with_rows("|---|:-:|\n| 1970-01-12 | - | ben (for Anna) | party! #1 |")
   expect sheet.calendar.turns
     == [Turn { week: 11, chore: "Trash", effort: 1, holder: :person("Ben"), has_remark: true }]
-  expect sheet.places == [Place { line: 3, part: 3 }]
+  expect sheet.places == [Place { line: 3, part: 3, heading_width: 11 }]
 }
 
 test "a ! after the date pins the whole week" {
@@ -24,7 +24,10 @@ test "rows can be in any order, and under several headings" {
   sheet = with_rows("| 1970-01-26 | Anna | |\n\n| Week | Windows (5) |\n| 1970-01-12 | Ben |")
   expect sheet.calendar.weeks == [11, 25]
   expect sheet.calendar.turns.map(turn => turn.chore) == ["Windows", "Kitchen"]
-  expect sheet.places == [Place { line: 5, part: 2 }, Place { line: 2, part: 2 }]
+  expect sheet.places == [
+    Place { line: 5, part: 2, heading_width: 13 },
+    Place { line: 2, part: 2, heading_width: 13 },
+  ]
 }
 
 test "only a past or pinned turn can name someone who isn't listed" {
