@@ -1,0 +1,90 @@
+// These tests run the real main on a simulated machine.
+import server/scenarios {
+  CommandResult, check_all_or_nothing, check_concurrent, read_file, run_command, write_file,
+}
+
+const before = """
+  # Our calendar
+  Roommates: Anna, Ben, Clara
+  Anna moves out 10.1.2027  # off to Halle
+
+  | Week       | Kitchen (3) | Remarks |
+  |------------|-------------|---------|
+  | 2027-01-04 | Ben         |         |
+  | 2027-01-11 | Anna        | oven!   |
+
+  """
+
+const after = before.replace("| Anna ", "| Clara")
+const change = "Handed over: Kitchen, week of 2027-01-11: Anna -> Clara\n"
+const command = "plan --today 2027-01-06"
+
+fn with_plan(text: Str, scene: fn()) {
+  scenarios.run(main, autostart: false, files: [("plan", text.bytes)], scene)
+}
+
+test "the file is mended in place, once" with scenarios {
+  with_plan(before, () => {
+    expect run_command(command) == CommandResult { stdout: "{change}Saved.\n" }
+    expect read_file("plan") == after
+    expect run_command(command) == CommandResult { stdout: "Nothing to change.\n" }
+  })
+}
+
+test "a dry run saves nothing" with scenarios {
+  with_plan(before, () => {
+    expect run_command("{command} -n")
+      == CommandResult { stdout: "{change}Not saved, since this is a dry run.\n" }
+    expect read_file("plan") == before
+  })
+}
+
+test "an open turn is saved and reported, with exit code 1, until it's past" with scenarios {
+  away = "Ben away 11.1.2027\nClara away 17.1.2027\n"
+  with_plan(before + away, () => {
+    open = "Open: Kitchen, week of 2027-01-11: nobody is home for the whole week\n"
+    expect run_command(command) == CommandResult { exit_code: 1, stdout: "{open}Saved.\n" }
+    expect read_file("plan") == before.replace("| Anna        |", "| OPEN, was Anna |") + away
+    expect run_command("plan --today 2027-01-18")
+      == CommandResult { stdout: "Nothing to change.\n" }
+  })
+}
+
+test "a pinned turn that doesn't work is pointed out" with scenarios {
+  with_plan(before.replace("| Anna ", "| Anna!").replace("| Ben ", "| Bne!"), () => {
+    expect run_command(command).stdout.lines() == [
+      "Pinned: Kitchen, week of 2027-01-04: 'Bne' keeps it, but isn't a roommate",
+      "Pinned: Kitchen, week of 2027-01-11: Anna keeps it, but isn't home for the whole week",
+      "Nothing to change.",
+    ]
+  })
+}
+
+test "a file that can't be understood is left alone" with scenarios {
+  text = before + "Benn away 11.1.2027\n"
+  with_plan(text, () => {
+    stderr = "mend-chores: plan:9: 'Benn' isn't listed after 'Roommates:'\n"
+    expect run_command(command) == CommandResult { exit_code: 2, stderr }
+    expect read_file("plan") == text
+  })
+}
+
+test "a missing file, or one in another encoding, is refused" with scenarios {
+  flag = each("", "-n")
+  with_plan(before, () => {
+    expect run_command("other {flag}")
+      == CommandResult { exit_code: 2, stderr: "mend-chores: other: no such file or folder\n" }
+    expect read_file("other") is none
+    write_file("plan", [0xf6])
+    expect run_command("plan {flag}")
+      == CommandResult { exit_code: 2, stderr: "mend-chores: plan: it isn't UTF-8 text\n" }
+  })
+}
+
+test "two runs at once act as if one ran after the other" with scenarios {
+  with_plan(before, () => check_concurrent(command, command))
+}
+
+test "whatever fails, the file is the old one or the new one" with scenarios {
+  with_plan(before, () => check_all_or_nothing(command))
+}

@@ -1,0 +1,40 @@
+// Says what was changed, and what the roommates still have to sort out.
+import ./calendar { Calendar, is_past }
+import ./mending { Plan, Transfer }
+import ./roommates { Day }
+
+pub fn changes(calendar: Calendar, plan: Plan) -> List<Text> {
+  var lines = List<Text>()
+  for step in plan.steps {
+    match step {
+      :gave_back(transfer) => lines.push("Given back: {describe(calendar, transfer)}")
+      :handed_over(transfer) => lines.push("Handed over: {describe(calendar, transfer)}")
+    }
+  }
+
+  lines
+}
+
+fn describe(calendar: Calendar, transfer: Transfer) -> Text {
+  turn = calendar.turns[transfer.at]
+  giver = if turn.holder is :person(name) { name[..] } else { "OPEN" }
+  "{turn.label()}: {giver} -> {transfer.taker}"
+}
+
+// Lists the turns that still don't work in a mended calendar.
+pub fn loose_ends(mended: Calendar, today: Day) -> List<Text> {
+  var lines = List<Text>()
+  for turn in mended.turns {
+    if is_past(turn.week, today) or mended.works(turn.holder, turn.week, today) { continue }
+    lines.push(match turn.holder {
+      :open(_) if turn.is_pinned => "Open: {turn.label()}: it's pinned"
+      :open(_) => "Open: {turn.label()}: nobody is home for the whole week"
+      :person(name) if mended.roommates.has(name) => {
+        "Pinned: {turn.label()}: {name} keeps it, but isn't home for the whole week"
+      }
+      :person(name) => "Pinned: {turn.label()}: '{name}' keeps it, but isn't a roommate"
+    })
+  }
+
+  lines
+}
