@@ -58,3 +58,15 @@ pub fn Calendar.is_free(self, name: Str, week: Day, today: Day) -> Bool {
 pub fn Calendar.works(self, holder: Holder, week: Day, today: Day) -> Bool {
   holder is :person(name) and @is_free(name, week, today)
 }
+
+// Whether someone lives here on any day of a week.
+pub fn Calendar.is_tenant(self, name: Str, week: Day) -> Bool {
+  @roommates.get(name) is some(roommate) and roommate.is_tenant_during(days_of(week))
+}
+
+// A turn that works can still be moved to mend another. But not if it has a remark, which may be a
+// private deal, or if its week has begun, when the chore may be done already.
+pub fn Calendar.may_move(self, turn: Turn, today: Day) -> Bool {
+  if turn.is_fixed(today) { return false }
+  (not turn.has_remark and today < turn.week) or not @works(turn.holder, turn.week, today)
+}

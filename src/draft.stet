@@ -12,7 +12,8 @@ pub type Draft {
   claim @holders.size == @calendar.turns.size
   claim every at, turn in @calendar.turns {
     @holders[at] == turn.holder
-      or (not turn.is_fixed(@today) and is_settled(@calendar, @holders[at], turn.week, @today))
+      or (@calendar.may_move(turn, @today)
+        and is_settled(@calendar, @holders[at], turn.week, @today))
   }
 
 // Either the holder can do the turn, or it's open and nobody can.
@@ -32,6 +33,10 @@ pub fn Draft.turn(self, at: Size) -> read Turn { @calendar.turns[at] }
 
 pub fn Draft.is_free(self, name: Str, at: Size) -> Bool {
   @calendar.is_free(name, @turn(at).week, @today)
+}
+
+pub fn Draft.may_move(self, at: Size) -> Bool {
+  at < @holders.size and @calendar.may_move(@turn(at), @today)
 }
 
 // Whether the turn doesn't work as it stands, and may be changed.
@@ -54,14 +59,13 @@ pub fn Draft.is_held_by(self, at: Size, name: Str) -> Bool {
 }
 
 pub fn Draft.give(edit self, at: Size, name: Str) {
-  proved require at < @holders.size
-  proved require not @turn(at).is_fixed(@today) and @is_free(name, at)
+  proved require @may_move(at) and @is_free(name, at)
 
   @holders[at] = :person(name)
 }
 
 pub fn Draft.leave_open(edit self, at: Size) {
-  proved require at < @holders.size and not @turn(at).is_fixed(@today)
+  proved require @may_move(at)
   proved require every name, _ in @calendar.roommates { not @is_free(name, at) }
 
   if @holders[at] is :person(name) { @holders[at] = :open(name) }

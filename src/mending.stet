@@ -2,12 +2,10 @@
 import ./calendar { Calendar, Holder, can_do }
 import ./draft { Draft, is_settled }
 import ./roommates { Day }
+import ./trades { Transfer }
 import ./workload
 
-// The turn at this index goes to `taker`.
-pub data Transfer { at: Size, taker: Text }
-
-pub type Step = gave_back(Transfer) | handed_over(Transfer)
+pub type Step = gave_back(Transfer) | traded(List<Transfer>) | handed_over(Transfer)
 
 // `holders` has an item for each of the calendar's turns, and `steps` says how they came about.
 pub data Plan { holders: List<Holder>, steps: List<Step> }
@@ -27,8 +25,16 @@ pub fn mend(calendar: Calendar, today: Day) -> Plan {
     }
   }
 
+  // A turn that works stays put if it has a remark, or if its week has begun.
+  claim every at, turn in calendar.turns {
+    if turn.holder is :person(name) and can_do(calendar, name, turn.week, today) {
+      if turn.has_remark or turn.week <= today { result.holders[at] == turn.holder }
+    }
+  }
+
   var draft = Draft.new(calendar, today), steps = List<Step>()
   give_back(edit draft, edit steps)
+  trade(edit draft, edit steps)
   hand_over(edit draft, edit steps)
   Plan { holders: draft.holders, steps }
 }
@@ -41,6 +47,20 @@ fn give_back(edit draft: Draft, edit steps: List<Step>) {
       steps.push(:gave_back(Transfer { at, taker: owner }))
       draft.give(at, owner)
     }
+  }
+}
+
+// Earlier turns choose first. No turn is traded twice.
+fn trade(edit draft: Draft, edit steps: List<Step>) {
+  var offers = trades.offers(draft)
+  for broken in offers.filter(offer => offer.is_broken) {
+    invariant every offer in offers { draft.may_move(offer.at) }
+
+    if not draft.is_broken(broken.at) { continue }
+    transfers = trades.find_swap(draft, broken, offers) else continue
+    for transfer in transfers { draft.give(transfer.at, transfer.taker) }
+    offers.retain(offer => transfers.all(transfer => transfer.at != offer.at))
+    steps.push(:traded(transfers))
   }
 }
 

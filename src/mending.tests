@@ -65,3 +65,47 @@ test "an open turn goes back to its owner if it can, and otherwise to someone el
   expect mended("Anna | - / OPEN, was Anna | OPEN", "") == "Anna / Anna Ben"
   expect mended("Anna | - / OPEN, was Anna | -", "Anna away 12.1.2027") == "Anna / Ben"
 }
+
+test "a direct swap is preferred to handing over" {
+  expect mended("- | - / Anna | - / Ben | -", "Anna away 12.1.2027") == " / Ben / Anna"
+}
+
+test "a swap can be with an earlier week, and the nearest is chosen" {
+  expect mended("- | - / Ben | - / Clara | - / Anna | -", "Anna away 26.1.2027")
+    == " / Ben / Anna / Clara"
+}
+
+test "a swap of equal effort is preferred to a nearer one" {
+  expect mended("- | - / Anna | - / - | Ben / Clara | -", "Anna away 12.1.2027")
+    == " / Clara / Ben / Anna"
+}
+
+test "a swap avoids giving anyone two chores in a week" {
+  expect mended("- | - / Anna | Ben / Ben | - / - | Clara", "Anna away 12.1.2027")
+    == " / Clara Ben / Ben / Anna"
+}
+
+test "two broken turns mend each other before a working one is moved" {
+  expect mended("- | - / Anna | - / Clara | - / - | Ben", "Anna away 12.1.2027\nBen away 26.1.2027")
+    == " / Ben / Clara / Anna"
+}
+
+test "a swap leaves alone this week, pins and private deals" {
+  expect mended("Ben | - / Anna | - / Ben! | - / Ben (for Clara) | -", "Anna away 12.1.2027")
+    == "Ben / Clara / Ben / Ben"
+}
+
+test "a broken turn is swapped even if it's in this week, or has a remark" {
+  expect mended("Anna (for Clara) | - / Ben | -", "Anna away 9.1.2027") == "Ben / Anna"
+}
+
+test "no turn is swapped twice" {
+  expect mended("- | - / Anna | - / Anna | - / Ben | -", "Anna away 12.1.2027 to 19.1.2027")
+    == " / Ben / Clara / Anna"
+}
+
+test "a leaver swaps for the week of the move, but not for later ones" {
+  rows = "- | - / Ben | - / Anna | -"
+  expect mended(rows, "Anna moves out 18.1.2027") == " / Anna / Ben"
+  expect mended(rows, "Anna moves out 17.1.2027") == " / Ben / Clara"
+}

@@ -1,13 +1,18 @@
 // Says what was changed, and what the roommates still have to sort out.
 import ./calendar { Calendar, is_past }
-import ./mending { Plan, Transfer }
+import ./mending { Plan }
 import ./roommates { Day }
+import ./trades { Transfer }
 
 pub fn changes(calendar: Calendar, plan: Plan) -> List<Text> {
   var lines = List<Text>()
   for step in plan.steps {
     match step {
       :gave_back(transfer) => lines.push("Given back: {describe(calendar, transfer)}")
+      :traded(transfers) => {
+        lines.push("Swap:")
+        for transfer in transfers { lines.push("  {describe(calendar, transfer)}") }
+      }
       :handed_over(transfer) => lines.push("Handed over: {describe(calendar, transfer)}")
     }
   }

@@ -1,5 +1,4 @@
 // Decides who has done the least.
-import ./calendar { days_of }
 import ./draft { Draft }
 
 // Returns the roommate who should take a turn, or none if nobody is free. A tie goes to whoever has
@@ -23,11 +22,9 @@ fn points_per_week(draft: Draft, name: Str, at: Size) -> F64 {
     if draft.is_held_by(other, name) { points += draft.turn(other).effort }
   }
 
-  roommate = draft.calendar.roommates[name]
   last_week = draft.turn(at).week
-  weeks = draft.calendar.weeks.count(
-    week => week <= last_week and roommate.is_tenant_during(days_of(week))
-  )
+  weeks =
+    draft.calendar.weeks.count(week => week <= last_week and draft.calendar.is_tenant(name, week))
   F64(points) / F64(weeks)
 }
 
