@@ -5,7 +5,7 @@ import ./roommates { Day }
 import ./trades { Transfer }
 import ./workload
 
-pub type Step = gave_back(Transfer) | traded(List<Transfer>) | handed_over(Transfer)
+pub type Step = gave_back(Transfer) | traded(trades.Kind, List<Transfer>) | handed_over(Transfer)
 
 // `holders` has an item for each of the calendar's turns, and `steps` says how they came about.
 pub data Plan { holders: List<Holder>, steps: List<Step> }
@@ -34,7 +34,8 @@ pub fn mend(calendar: Calendar, today: Day) -> Plan {
 
   var draft = Draft.new(calendar, today), steps = List<Step>()
   give_back(edit draft, edit steps)
-  trade(edit draft, edit steps)
+  trade(edit draft, edit steps, :swap)
+  trade(edit draft, edit steps, :chain)
   hand_over(edit draft, edit steps)
   Plan { holders: draft.holders, steps }
 }
@@ -51,16 +52,16 @@ fn give_back(edit draft: Draft, edit steps: List<Step>) {
 }
 
 // Earlier turns choose first. No turn is traded twice.
-fn trade(edit draft: Draft, edit steps: List<Step>) {
+fn trade(edit draft: Draft, edit steps: List<Step>, kind: trades.Kind) {
   var offers = trades.offers(draft)
   for broken in offers.filter(offer => offer.is_broken) {
     invariant every offer in offers { draft.may_move(offer.at) }
 
     if not draft.is_broken(broken.at) { continue }
-    transfers = trades.find_swap(draft, broken, offers) else continue
+    transfers = trades.find(draft, kind, broken, offers) else continue
     for transfer in transfers { draft.give(transfer.at, transfer.taker) }
     offers.retain(offer => transfers.all(transfer => transfer.at != offer.at))
-    steps.push(:traded(transfers))
+    steps.push(:traded(kind, transfers))
   }
 }
 

@@ -1,11 +1,14 @@
+import ./roommates { date_of }
 import ./sheet
 import ./syntax
 
-// Mends a calendar whose weeks begin on 4, 11, 18 and 25 January 2027, and returns its rows. Rows
+const first_week = syntax.parse_day("4.1.2027") else panic("that's a date")
+
+// Mends a calendar whose weeks run from Monday 4 January 2027, and returns its rows. Rows
 // are separated by slashes, and the chores are worth 3 and 1 points. Today is in the first week.
 fn mended(rows: Str, dates: Str, today: Str = "6.1.2027") -> Text {
   var text = "Roommates: Anna, Ben, Clara\n{dates}\n| Week | Kitchen (3) | Trash (1) |\n"
-  for at, row in rows.split('/').list() { text.add("| {4 + 7 * at}.1.2027 | {row} |\n") }
+  for at, row in rows.split('/').list() { text.add("| {date_of(first_week + 7 * at)} | {row} |\n") }
   day = syntax.parse_day(today) else panic("today is a date")
   calendar = sheet.read(text, day).calendar
   holders = mend(calendar, day).holders
@@ -108,4 +111,25 @@ test "a leaver swaps for the week of the move, but not for later ones" {
   rows = "- | - / Ben | - / Anna | -"
   expect mended(rows, "Anna moves out 18.1.2027") == " / Anna / Ben"
   expect mended(rows, "Anna moves out 17.1.2027") == " / Ben / Clara"
+}
+
+// Anna can't take Ben's week, and Clara can't take Anna's.
+const needs_chain = "Anna away 12.1.2027 to 19.1.2027\nClara away 12.1.2027"
+
+test "a chain of three is used when there's no direct swap" {
+  expect mended("- | - / Anna | - / Ben | - / Clara | -", needs_chain) == " / Ben / Clara / Anna"
+}
+
+test "a direct swap is preferred to a chain, even if it's less even" {
+  expect mended("- | - / Anna | - / Ben | - / Clara | - / - | Ben", needs_chain)
+    == " / Ben / Ben / Clara / Anna"
+}
+
+test "a chain doesn't use a turn that a later direct swap needs" {
+  expect mended("- | - / Anna | - / Ben | Anna / Clara | -", needs_chain)
+    == " / Ben / Ben Clara / Anna"
+}
+
+test "a chain doesn't pass through a pinned turn" {
+  expect mended("- | - / Anna | - / Ben! | - / Clara | -", needs_chain) == " / Ben / Ben / Clara"
 }

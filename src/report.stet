@@ -9,8 +9,8 @@ pub fn changes(calendar: Calendar, plan: Plan) -> List<Text> {
   for step in plan.steps {
     match step {
       :gave_back(transfer) => lines.push("Given back: {describe(calendar, transfer)}")
-      :traded(transfers) => {
-        lines.push("Swap:")
+      :traded(kind, transfers) => {
+        lines.push(if kind is :swap { "Swap:" } else { "Chain:" })
         for transfer in transfers { lines.push("  {describe(calendar, transfer)}") }
       }
       :handed_over(transfer) => lines.push("Handed over: {describe(calendar, transfer)}")

@@ -33,22 +33,71 @@ pub spec fn is_allowed(draft: Draft, trade: [Transfer]) -> Bool {
   }
 }
 
-// Returns the best exchange of a broken turn for one other, with the broken turn first.
-pub fn find_swap(draft: Draft, broken: Offer, offers: [Offer]) -> List<Transfer>? {
+// A swap is between two turns, and a chain is among three.
+pub type Kind = swap | chain
+
+// Returns the best trade of this kind that mends the broken turn, with that turn first.
+pub fn find(draft: Draft, kind: Kind, broken: Offer, offers: [Offer]) -> List<Transfer>? {
   proved require draft.may_move(broken.at) and every offer in offers { draft.may_move(offer.at) }
   claim if result is some(trade) { is_allowed(draft, trade) }
-  claim (result is none) == every offer in offers { not can_swap(draft, broken, offer) }
 
-  partners = offers.filter(offer => can_swap(draft, broken, offer))
-  partner = try partners.min_by(offer => upheaval(draft, [broken, offer]))
-  [
-    Transfer { at: broken.at, taker: partner.owner },
-    Transfer { at: partner.at, taker: broken.owner },
-  ]
+  match kind {
+    :swap => {
+      partner = try best_swap(draft, broken, offers)
+      [pass_on(broken, partner), pass_on(partner, broken)]
+    }
+    :chain => {
+      (second, third) = try best_chain(draft, broken, offers)
+      [pass_on(broken, second), pass_on(second, third), pass_on(third, broken)]
+    }
+  }
+}
+
+fn pass_on(giver: Offer, taker: Offer) -> Transfer { Transfer { at: giver.at, taker: taker.owner } }
+
+fn can_pass_on(draft: Draft, giver: Offer, taker: Offer) -> Bool {
+  draft.is_free(taker.owner, giver.at)
 }
 
 fn can_swap(draft: Draft, first: Offer, second: Offer) -> Bool {
-  draft.is_free(second.owner, first.at) and draft.is_free(first.owner, second.at)
+  can_pass_on(draft, first, second) and can_pass_on(draft, second, first)
+}
+
+fn best_swap(draft: Draft, broken: Offer, offers: [Offer]) -> Offer? {
+  proved require draft.may_move(broken.at) and every offer in offers { draft.may_move(offer.at) }
+  claim if result is some(partner) { offers.has(partner) and can_swap(draft, broken, partner) }
+  claim (result is none) == every offer in offers { not can_swap(draft, broken, offer) }
+
+  partners = offers.filter(offer => can_swap(draft, broken, offer))
+  partners.min_by(offer => upheaval(draft, [broken, offer]))
+}
+
+// This only runs if there's no swap, so the three turns it finds have three different owners.
+fn best_chain(draft: Draft, broken: Offer, offers: [Offer]) -> (Offer, Offer)? {
+  proved require draft.may_move(broken.at) and every offer in offers { draft.may_move(offer.at) }
+  claim if result is some((second, third)) { is_chain(draft, broken, second, third) }
+
+  thirds = offers.filter(third => can_pass_on(draft, third, broken))
+  var chains = List<(Offer, Offer)>()
+  for second in offers {
+    invariant every chain in chains { is_chain(draft, broken, chain.0, chain.1) }
+
+    if not can_pass_on(draft, broken, second) { continue }
+    endings = thirds.filter(third => can_pass_on(draft, second, third))
+    third = endings.min_by(ending => upheaval(draft, [broken, second, ending])) else continue
+    chains.push((second, third))
+  }
+
+  chains.min_by(((second, third)) => upheaval(draft, [broken, second, third]))
+}
+
+spec fn is_chain(draft: Draft, first: Offer, second: Offer, third: Offer) -> Bool {
+  draft.may_move(first.at)
+    and draft.may_move(second.at)
+    and draft.may_move(third.at)
+    and can_pass_on(draft, first, second)
+    and can_pass_on(draft, second, third)
+    and can_pass_on(draft, third, first)
 }
 
 // Scores a trade in which each turn goes to the owner of the next. Lower is better. In order of
