@@ -2,10 +2,11 @@
 import unicode
 import ./calendar { Holder }
 import ./cells
+import ./ledger { Favor }
 import ./sheet { Place, Sheet }
 
 // `sheet` has to come from `text`, and `holders` has an item for each of its turns.
-pub fn patch(text: Str, sheet: Sheet, holders: [Holder]) -> Text {
+pub fn patch(text: Str, sheet: Sheet, holders: [Holder], new_favors: [Favor] = []) -> Text {
   var lines: List<Text> = text.split('\n').map(line => copy line)
   for at, turn in sheet.calendar.turns {
     if holders[at] == turn.holder { continue }
@@ -13,7 +14,28 @@ pub fn patch(text: Str, sheet: Sheet, holders: [Holder]) -> Text {
     lines[place.line] = patch_row(lines[place.line], place, turn.holder, holders[at])
   }
 
-  lines.join("\n")
+  newline = if text.contains("\r\n") { "\r\n" } else { "\n" }
+  balance = ledger.balance_line(sheet.favors + new_favors)
+  additions = new_favors.map(favor => favor.line() + newline).join("")
+  if sheet.balance_at is some(at) {
+    lines[at] = patch_balance(lines[at], additions + balance)
+    return lines.join("\n")
+  }
+
+  var patched = lines.join("\n")
+  if sheet.favors.is_empty() and new_favors.is_empty() { return patched }
+  if not patched.ends_with("\n") { patched.add(newline) }
+  if sheet.favors.is_empty() { patched.add("{newline}{favors_heading}{newline}") }
+  "{patched}{additions}{balance}{newline}"
+}
+
+const favors_heading = "# Favors, in effort points. Delete a line once it's been paid back."
+
+// Replaces what the line says, and keeps the margins and the comment around that.
+fn patch_balance(line: Str, statement: Str) -> Text {
+  (before, rest) = unicode.split_prefix_where(line, c => c.is_space() or c == '\u{feff}')
+  old_statement = unicode.trim(rest.cut('#').0)
+  "{before}{statement}{rest[old_statement.size..]}"
 }
 
 fn patch_row(line: Str, place: Place, was: Holder, holder: Holder) -> Text {

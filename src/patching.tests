@@ -32,3 +32,33 @@ test "a byte-order mark and Windows line endings are kept" {
   text = "\u{feff}Roommates: Anna, Jörg\r\n| Week | Bath (2)\r\n| 4.1.2027 | Anna\r\n"
   expect patch(text, sheet.read(text, 0), [:person("Jörg")]) == text.replace("| Anna", "| Jörg")
 }
+
+const favor = Favor { debtor: "Anna", creditor: "Jörg", points: 3, reason: "Kitchen" }
+
+// Returns what follows the table, with each kind of line ending in turn.
+fn with_favors(ending: Str, new_favors: [Favor]) -> Text {
+  newline = each("\n", "\r\n")
+  text = (top + ending).replace("\n", newline)
+  new_text = patch(text, sheet.read(text, 0), [], new_favors)
+  expect new_text.count("\n") == new_text.count(newline)
+  new_text.replace(newline, "\n").trim_prefix(top)
+}
+
+test "the first favor starts a list at the end of the file" {
+  expect with_favors("# bye", [favor])
+    == "# bye\n\n{favors_heading}\nAnna owes Jörg 3  # Kitchen\nBalance: Anna owes 3, Jörg is due 3\n"
+}
+
+test "later favors go above the balance" {
+  expect with_favors("Jörg owes Anna 1\nBalance: old # hi\n# bye\n", [favor])
+    == "Jörg owes Anna 1\nAnna owes Jörg 3  # Kitchen\nBalance: Anna owes 2, Jörg is due 2 # hi\n# bye\n"
+}
+
+test "the balance follows a favor that was deleted by hand" {
+  expect with_favors("Balance: Anna owes 3, Jörg is due 3\n", []) == "Balance: all even\n"
+}
+
+test "a favor that was added by hand gets a balance" {
+  expect with_favors("Jörg owes Anna 1\n", [])
+    == "Jörg owes Anna 1\nBalance: Jörg owes 1, Anna is due 1\n"
+}

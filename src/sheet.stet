@@ -2,15 +2,16 @@
 import unicode
 import ./calendar { Calendar, Points, Turn, days_of }
 import ./cells
+import ./ledger { Favor }
 import ./roommates { Day, Roommates, date_of }
-import ./statements
+import ./statements { Statements }
 import ./syntax { Line, Mistake }
 
 // Where a turn is written: the index of its line, and of its cell among the parts between bars.
 pub data Place { line: Size, part: Size, heading_width: Int }
 
-// `places` has an item for each of the calendar's turns.
-pub data Sheet { calendar: Calendar, places: List<Place> }
+// `places` has an item for each of the calendar's turns, and `balance_at` is the index of a line.
+pub data Sheet { calendar: Calendar, places: List<Place>, favors: List<Favor>, balance_at: Size? }
 
 type Column = chore(name: Text, effort: Points, width: Int) | remarks
 data Row { line_number: Int, week: Day, turns: List<(Turn, Place)> }
@@ -25,7 +26,7 @@ pub fn read(text: Str, today: Day) -> Sheet {
     if line.text.starts_with("|") { table_lines.push(line) } else { other_lines.push(line) }
   }
 
-  roommates = statements.read(other_lines).roommates
+  Statements { roommates, favors, balance_at } = statements.read(other_lines)
   rows = read_rows(table_lines, roommates, today)
   var turns = List<Turn>(), places = List<Place>()
   for row in rows {
@@ -35,7 +36,8 @@ pub fn read(text: Str, today: Day) -> Sheet {
     }
   }
 
-  Sheet { calendar: Calendar { roommates, weeks: rows.map(row => row.week), turns }, places }
+  calendar = Calendar { roommates, weeks: rows.map(row => row.week), turns }
+  Sheet { calendar, places, favors, balance_at }
 }
 
 // Returns the rows in order of their dates. Each heading applies to the rows that follow it.

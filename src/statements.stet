@@ -1,9 +1,11 @@
-// Reads the lines outside the table, which say who lives here and when they're gone.
+// Reads the lines outside the table, which say who lives here, when they're gone and who owes whom.
 import unicode
+import ./ledger { Favor }
 import ./roommates { Day, Period, Roommate, Roommates, all_time, date_of }
 import ./syntax { Line, listed_name, single_spaced }
 
-pub data Statements { roommates: Roommates }
+// `balance_at` is the index of the line that sums up the favors.
+pub data Statements { roommates: Roommates, favors: List<Favor>, balance_at: Size? }
 
 type Direction = moves_in | moves_out
 data Move { day: Day, direction: Direction, line: Line }
@@ -19,11 +21,18 @@ pub fn read(lines: [Line]) -> Statements {
     if line.after_label("Roommates") is some(names) { add_roommates(edit roommates, names, line) }
   }
 
-  var moves = Map<Text, List<Move>>()
+  var moves = Map<Text, List<Move>>(), favors = List<Favor>(), balance_at: Size? = none
   for line in lines {
     if line.statement().is_empty() or line.after_label("Roommates") is not none { continue }
+    if line.after_label("Balance") is not none {
+      if balance_at is not none { fail line.mistake("there's already a 'Balance:' line") }
+      balance_at = line.number - 1
+      continue
+    }
+
     words = unicode.words(line.statement())
-    verb_at = words.find_where(word => word is "away" | "moves") else fail not_understood(line)
+    verb_at =
+      words.find_where(word => word is "away" | "moves" | "owes") else fail not_understood(line)
     name = line.read_name(roommates, words[..verb_at].join(" "))
     match words[verb_at..] {
       ["away", day] => roommates[name].absences.push(read_period(day, day, line))
@@ -32,18 +41,19 @@ pub fn read(lines: [Line]) -> Statements {
         direction: Direction = if way == "in" { :moves_in } else { :moves_out }
         moves.get_or_insert(name, []).push(Move { day: line.read_day(day), direction, line })
       }
+      ["owes", _, _, ..] => favors.push(read_favor(name, words[verb_at + 1..], roommates, line))
       else => fail not_understood(line)
     }
   }
 
   for name, own_moves in moves { roommates[name].tenancies = tenancies(name, own_moves) }
-  Statements { roommates }
+  Statements { roommates, favors, balance_at }
 }
 
 fn not_understood(line: Line) -> syntax.Mistake {
   line.mistake(
     "expected 'NAME away DATE to DATE', 'NAME moves in DATE', 'NAME moves out DATE', "
-      + "a row that begins with |, or a remark that begins with #"
+      + "'NAME owes NAME POINTS', a row that begins with |, or a remark that begins with #"
   )
 }
 
@@ -67,6 +77,14 @@ fn read_period(first_text: Str, last_text: Str, line: Line) -> Period {
   last = line.read_day(last_text)
   if last < first { fail line.mistake("this absence ends before it begins") }
   Period { first, last }
+}
+
+// `words` are the creditor's name and then the points.
+fn read_favor(debtor: Str, words: [Str], roommates: Roommates, line: Line) -> Favor {
+  points = line.read_points(words[words.size - 1])
+  creditor = line.read_name(roommates, words[..words.size - 1].join(" "))
+  if creditor == debtor { fail line.mistake("{debtor} can't owe themselves") }
+  Favor { debtor, creditor, points, reason: line.comment() }
 }
 
 // Someone whose earliest move is out has lived here from the start.

@@ -48,3 +48,18 @@ test "a line that may be a mistyped absence is never skipped" {
   line = each("Anna awya 2027-01-04", "Anna away 4.1.2027 and 8.1.2027", "Anna moves 4.1.2027")
   expect read_text(line) fails Mistake { line_number: 2, .. }
 }
+
+test "favors are read with their reasons, and the balance isn't one of them" {
+  found = read_text("anna owes Jörg Peter 3  # Bath #2\nBalance: Anna owes 7")
+  expect found.favors
+    == [Favor { debtor: "Anna", creditor: "Jörg Peter", points: 3, reason: "Bath #2" }]
+  expect found.balance_at == 2
+}
+
+test "a favor needs two roommates and a number" {
+  expect mistake_in("Anna owes Ute 3") == "2: 'Ute' isn't listed after 'Roommates:'"
+  expect mistake_in("Anna owes Anna 3") == "2: Anna can't owe themselves"
+  expect mistake_in("Anna owes Jörg Peter cake")
+    == "2: 'cake' isn't a whole number of points from 0 to 1000000"
+  expect mistake_in("Balance:\nBalance:") == "3: there's already a 'Balance:' line"
+}

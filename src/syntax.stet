@@ -14,6 +14,8 @@ pub fn Line.mistake(self, message: Str) -> Mistake { Mistake { line_number: @num
 // Returns what the line says before its comment.
 pub fn Line.statement(self) -> Str { unicode.trim(@text.cut('#').0) }
 
+pub fn Line.comment(self) -> Str { unicode.trim(@text.cut('#').1 else "") }
+
 // Returns what follows a label such as "Roommates:", if the line begins with it.
 pub fn Line.after_label(self, label: Str) -> Str? {
   (start, rest) = @statement().cut(':')
