@@ -88,3 +88,24 @@ test "two runs at once act as if one ran after the other" with scenarios {
 test "whatever fails, the file is the old one or the new one" with scenarios {
   with_plan(before, () => check_all_or_nothing(command))
 }
+
+test "favors are noted under the table, and only once" with scenarios {
+  away = "| 2027-01-18 | Ben         |         |\nBen away 9.1.2027 to 20.1.2027\n"
+  with_plan(after + away, () => {
+    expect run_command(command).stdout.lines() == [
+      "Handed over: Kitchen, week of 2027-01-04: Ben -> Anna",
+      "Handed over: Kitchen, week of 2027-01-18: Ben -> Clara",
+      "Favor: Ben owes Anna 3",
+      "Favor: Ben owes Clara 3",
+      "Balance: Ben owes 6, Anna is due 3, Clara is due 3",
+      "Saved.",
+    ]
+    expect run_command(command).stdout.ends_with("Nothing to change.\n")
+    expect read_file("plan") is some(text)
+      and text.lines().last_items(3) == [
+        "Ben owes Anna 3  # Kitchen, week of 2027-01-04",
+        "Ben owes Clara 3  # Kitchen, week of 2027-01-18",
+        "Balance: Ben owes 6, Anna is due 3, Clara is due 3",
+      ]
+  })
+}

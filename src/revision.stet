@@ -1,5 +1,7 @@
 // One whole run, from the file's old text to its new text, with no input or output.
 import ./calendar { Turn, is_past }
+import ./favors
+import ./ledger
 import ./mending
 import ./patching
 import ./report
@@ -11,18 +13,28 @@ pub data Revision { text: Text, is_changed: Bool, report: List<Text>, has_open_t
 pub fn revise(text: Str, today: Day) -> Revision {
   before = sheet.read(text, today)
   plan = mending.mend(before.calendar, today)
-  new_text = patching.patch(text, before, plan.holders)
+  new_favors = favors.incurred(before.calendar, plan.steps)
+  new_text = patching.patch(text, before, plan.holders, new_favors)
 
   // The proofs are about the plan, so make sure that the new text says just what the plan does.
   after = sheet.read(new_text, today) catch _ { panic("the mended file can't be read") }
   var planned = copy before.calendar
   for at, holder in plan.holders { planned.turns[at].holder = holder }
-  if after.calendar != planned { panic("the mended file differs from the plan") }
+  if after.calendar != planned or after.favors != before.favors + new_favors {
+    panic("the mended file differs from the plan")
+  }
+
+  var lines = report.changes(before.calendar, plan) + report.loose_ends(planned, today)
+  for favor in new_favors {
+    lines.push("Favor: {favor.debtor} owes {favor.creditor} {favor.points}")
+  }
+
+  if after.balance_at is not none { lines.push(ledger.balance_line(after.favors)) }
 
   Revision {
     is_changed: new_text != text,
     text: new_text,
-    report: report.changes(before.calendar, plan) + report.loose_ends(planned, today),
+    report: lines,
     has_open_turns: planned.turns.any(
       turn => turn.holder is :open(_) and not is_past(turn.week, today)
     ),
