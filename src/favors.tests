@@ -7,7 +7,8 @@ fn favors_for(rows: [Str], statements: Str) -> List<Text> {
   today = syntax.parse_day("6.1.2027") else panic("that's a date")
   found =
     sheet.read("Roommates: Anna, Ben, Clara\n{statements}\n{heading}\n{rows.join("\n")}", today)
-  incurred(found.calendar, mending.mend(found.calendar, today).steps).map(favor => favor.line())
+  steps = mending.mend(found.calendar, today).steps
+  incurred(found.calendar, steps, found.favors).map(favor => favor.line())
 }
 
 const only_anna = ["| 11.1.2027 | - | Anna | - |"]
@@ -46,4 +47,11 @@ test "an open turn is only owed for when someone other than its owner takes it" 
   expect favors_for(rows, "").is_empty()
   expect favors_for(rows, "Anna away 11.1.2027")
     == ["Anna owes Clara 3  # Kitchen, week of 2027-01-11"]
+}
+
+test "a leaver isn't left with credit for a turn that they won't do" {
+  leaves = "Anna moves out 10.1.2027\nClara owes Anna 3  # Kitchen, week of"
+  expect favors_for(only_anna, "{leaves} 2027-01-11")
+    == ["Anna owes Ben 3  # Kitchen, week of 2027-01-11"]
+  expect favors_for(only_anna, "{leaves} 2027-01-04").is_empty()
 }

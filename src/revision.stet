@@ -13,7 +13,7 @@ pub data Revision { text: Text, is_changed: Bool, report: List<Text>, has_open_t
 pub fn revise(text: Str, today: Day) -> Revision {
   before = sheet.read(text, today)
   plan = mending.mend(before.calendar, today)
-  new_favors = favors.incurred(before.calendar, plan.steps)
+  new_favors = favors.incurred(before.calendar, plan.steps, before.favors)
   new_text = patching.patch(text, before, plan.holders, new_favors)
 
   // The proofs are about the plan, so make sure that the new text says just what the plan does.
