@@ -106,6 +106,10 @@ fn balance_in(text: Str, name: Str) -> Int {
 }
 
 test "every cell of the mended file keeps the rules" (apartment: Apartment) {
+  check_cells(apartment)
+}
+
+fn check_cells(apartment: Apartment) {
   holders = holders_in(apartment.mended().text)
   for at, entry in apartment.entries {
     if apartment.is_fixed(at) {
@@ -143,6 +147,10 @@ test "a calendar that works is left alone" (entries: [Entry; 12], today: Length)
 }
 
 test "each person is due just the effort that they took on for others" (apartment: Apartment) {
+  check_balance(apartment)
+}
+
+fn check_balance(apartment: Apartment) {
   text = apartment.mended().text
   holders = holders_in(text)
   var gains = [0; 4]
@@ -161,7 +169,25 @@ test "no turn is handed over while a swap or a chain is left" (
   entries: [Entry; 12],
   trips: List<Trip>,
 ) {
+  check_handovers(Apartment { entries, trips, moves_out: none, moves_in: none, today: 0 })
+}
+
+// Random trips hardly ever call for a chain. With these, only Ben can cover the second week.
+test "the rules hold where chains are common" (entries: [Entry; 12]) {
+  trips: List<Trip> = [
+    Trip { who: 0, start: 7, length: 16 },
+    Trip { who: 2, start: 7, length: 0 },
+    Trip { who: 3, start: 7, length: 0 },
+  ]
   apartment = Apartment { entries, trips, moves_out: none, moves_in: none, today: 0 }
+  check_cells(apartment)
+  check_balance(apartment)
+  check_handovers(apartment)
+}
+
+// This is for an apartment with no moves, on its first day.
+fn check_handovers(apartment: Apartment) {
+  entries = apartment.entries
   mended = apartment.mended()
   holders = holders_in(mended.text)
   var unused = List<Int>()
