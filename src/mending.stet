@@ -32,6 +32,13 @@ pub fn mend(calendar: Calendar, today: Day) -> Plan {
     }
   }
 
+  // A calendar that works is left alone.
+  claim if every turn in calendar.turns {
+    turn.is_fixed(today) or calendar.works(turn.holder, turn.week, today)
+  } {
+    every at, turn in calendar.turns { result.holders[at] == turn.holder }
+  }
+
   var draft = Draft.new(calendar, today), steps = List<Step>()
   give_back(edit draft, edit steps)
   trade(edit draft, edit steps, :swap)
