@@ -20,3 +20,24 @@ SPEC.md is a short brief. These are the readings that its owner may want to over
 5. Our remarks and layout survive. Only the mended cells and the favors change, and a file that
    can't be understood or saved stays as it was.
 6. A calendar that works is left alone, so running the command twice does no more than once.
+
+## Other rules
+- A week is past once its seventh day is over. In the current week, only today and later days count.
+- A working turn in the current week isn't used for a swap, since it may be done already.
+- All direct swaps are made before any chain, and all chains before any handover. Earlier turns
+  choose first, and no turn moves twice in a run.
+- The best swap or chain moves the fewest working turns. After that it has the fewest doubled-up
+  weeks, then the most even effort, and then the nearest dates. There's no cap on chores in a week.
+- "Done the least" counts the table's points up to the end of the turn's week, and not the favors. A
+  tie goes to whoever has fewer chores that week, and then to whoever is listed first.
+- A handover is owed in full, and a swap or chain only for the difference in effort. Nobody owes for
+  a turn while it's open, or for one that was typed as plain `OPEN`.
+- A leaver who was due points for a turn that they now won't do passes them on to its new holder.
+  That turn is recognized by the remark on the favor's line.
+- Deleting an absence doesn't undo its swaps or favors. Only open turns go back.
+- A newcomer only gets turns that are broken or open. Working turns aren't shared out again.
+- A cell's remark stays in the cell when its name changes.
+- Names ignore case. A name can't contain `| ! ( ) : , #`, or the words away, moves, owes, open or -.
+- A past or pinned cell can hold any text. Elsewhere, a name that isn't listed is a mistake.
+- Weeks can start on any weekday, but can't overlap. A new heading row can change the chores.
+- A chore or a favor is worth from 0 to 1,000,000 points.
