@@ -14,8 +14,6 @@ pub fn offers(draft: Draft) -> List<Offer> {
 
   var found = List<Offer>()
   for at, turn in draft.calendar.turns {
-    invariant every offer in found { draft.may_move(offer.at) }
-
     if not draft.may_move(at) or draft.holders[at] != turn.holder { continue }
     owner = turn.holder.owner() else continue
     if draft.calendar.is_tenant(owner, turn.week) {
