@@ -42,6 +42,8 @@ fn holder_text(holder: Holder) -> Text {
 pub fn rewrite(text: Str, holder: Holder, width: Int) -> Text {
   indent = unicode.split_prefix_where(text, c => c.is_space()).0
   remark = if parse(text).remark is some(words) { " ({words}" } else { "" }
-  margin = if text.ends_with(" ") { " " } else { "" }
-  unicode.pad_end("{indent}{holder_text(holder)}{remark}{margin}", width)
+  filled = "{indent}{holder_text(holder)}{remark}"
+  margin = text[text.trim_end().size..]
+  if margin.has('\t') { return filled + margin }  // Tabs already line the cell up.
+  unicode.pad_end(filled + margin.first_bytes(1), width)
 }

@@ -12,6 +12,10 @@ test "a new name keeps the bars in line" {
   expect patched("  |4.1.2027|Anna", :person("Jörg")) == "  |4.1.2027|Jörg"
 }
 
+test "a table that's lined up with tabs keeps them" {
+  expect patched("|\t4.1.2027\t|\tAnna\t\t|", :person("Jörg")) == "|\t4.1.2027\t|\tJörg\t\t|"
+}
+
 test "a remark in the cell is kept" {
   expect patched("| 4.1.2027 | Anna (oven (!) too) |", :person("Jörg"))
     == "| 4.1.2027 | Jörg (oven (!) too) |"
