@@ -26,8 +26,9 @@ SPEC.md is a short brief. These are the readings that its owner may want to over
 - A working turn in the current week isn't used for a swap, since it may be done already.
 - All direct swaps are made before any chain, and all chains before any handover. Earlier turns
   choose first, and no turn moves twice in a run.
-- The best swap or chain moves the fewest working turns. After that it has the fewest doubled-up
-  weeks, then the most even effort, and then the nearest dates. There's no cap on chores in a week.
+- The best swap or chain moves the fewest working turns. After that its takers have the fewest other
+  chores in those weeks, then it has the most even effort, and then the nearest dates. A tie goes to
+  the turns that come first by date and column. There's no cap on chores in a week.
 - "Done the least" counts the table's points up to the end of the turn's week, and not the favors. A
   tie goes to whoever has fewer chores that week, and then to whoever is listed first.
 - A handover is owed in full, and a swap or chain only for the difference in effort. Nobody owes for
