@@ -1,7 +1,7 @@
 // Runs the program on households that have been in use for a while, and compares its whole file and
 // its whole report with the model's.
-import random
-import ./household { Household, monday }
+import random { Rng }
+import ./household { Household, cell_count, monday, names, week_count }
 import ./model
 import ./revision { revise }
 
@@ -31,4 +31,62 @@ test "the drawn households call for every kind of mend" {
 
   kinds = ["Given back", "Swap", "Chain", "Handed over", "Open", "Pinned", "Favor"]
   expect kinds.filter(kind => report.count(line => line.starts_with(kind)) < 10).is_empty()
+}
+
+// What roommates do to the file between two runs.
+type Edit = add_trip | cancel_trip | pin_turn | pin_week | move | retype_cell | pay_back
+
+fn apply(edit house: Household, change: Edit, edit rng: Rng) {
+  at = rng.below(cell_count)
+  match change {
+    :add_trip => house.trips.push(household.draw_trip(edit rng))
+    :cancel_trip => if house.trips.size > 0 { house.trips.remove(rng.below(house.trips.size)) }
+    :pin_turn => house.cells[at].is_pinned = not house.cells[at].is_pinned
+    :pin_week => house.pinned_weeks[at % week_count] = not house.pinned_weeks[at % week_count]
+    :move => house.moves.push(house.draw_move(edit rng))
+    :retype_cell => house.cells[at] = household.draw_cell(edit rng)
+    :pay_back => if house.debts.size > 0 { house.debts.remove(rng.below(house.debts.size)) }
+  }
+}
+
+// Makes a few edits, lets up to a week go by, and runs the program. `check_run` shows that `house`
+// is written just as the program left the file, so editing one is like editing the other.
+fn edit_and_run(edit house: Household, choices: [Edit], edit rng: Rng) {
+  for _ in 0..rng.below(5) {
+    apply(edit house, choices[rng.below(choices.size)], edit rng)
+  }
+
+  house.today += rng.below(8)
+  house = check_run(house).house
+}
+
+test "a file that's edited and mended for weeks agrees with the model each time" (seed: u64) {
+  var rng = random.new(seed), house = household.draw(edit rng)
+  for _ in 0..10 {
+    edit_and_run(edit house, Edit.all, edit rng)
+    expect not revise(house.written(), monday + house.today).is_changed
+  }
+}
+
+// An open turn still counts as its owner's.
+fn effort_less_credit(house: Household, who: Int) -> Int {
+  var points = -model.net_due(house.debts, who)
+  for at, cell in house.cells {
+    if cell.owner == who { points += house.effort(at) }
+  }
+
+  points
+}
+
+test "no run of trips gets anyone out of work, or gives them work for nothing" (seed: u64) {
+  var rng = random.new(seed), house = household.draw(edit rng)
+  house.moves = []
+  house.cells = house.cells.map(cell => household.Cell { ..cell, owner: cell.owner else 0 })
+  at_first = copy house
+  for _ in 0..10 {
+    edit_and_run(edit house, [:add_trip, :cancel_trip, :pin_turn, :pin_week], edit rng)
+    for who in 0..names.size {
+      expect effort_less_credit(house, who) == effort_less_credit(at_first, who)
+    }
+  }
 }
