@@ -37,6 +37,7 @@ SPEC.md is a short brief. These are the readings that its owner may want to over
   That turn is recognized by the remark on the favor's line.
 - Deleting an absence doesn't undo its swaps or favors. Only open turns go back.
 - A newcomer only gets turns that are broken or open. Working turns aren't shared out again.
+- A `!` pins wherever it is in a cell, unless it's inside parentheses.
 - A cell's remark stays in the cell when its name changes.
 - Names ignore case. A name can't contain `| ! ( ) : , #`, or the words away, moves, owes, open or -.
 - A past or pinned cell can hold any text. Elsewhere, a name that isn't listed is a mistake.

@@ -6,12 +6,39 @@ import ./syntax { listed_name, single_spaced }
 
 pub data Cell { content: Str, is_pinned: Bool, remark: Str? }
 
-// A remark runs from the first parenthesis to the end. A ! pins the cell unless it's in the remark.
+// This is what the claims mean by a pin: a ! that isn't inside parentheses, or that ends the cell.
+pub spec fn shows_pin(text: Str) -> Bool {
+  cell = unicode.trim(text).bytes
+  any at in 0..cell.size {
+    cell[at] == '!'
+      and (at == cell.size - 1 or cell[..at].count_of('(') <= cell[..at].count_of(')'))
+  }
+}
+
+fn has_pin(text: Str) -> Bool {
+  claim result == shows_pin(text)
+
+  cell = unicode.trim(text).bytes
+  var depth = 0
+  for at, byte in cell {
+    invariant depth == cell[..at].count_of('(') - cell[..at].count_of(')')
+
+    if byte == '!' and (depth <= 0 or at == cell.size - 1) { return true }
+    if byte == '(' { depth += 1 }
+    if byte == ')' { depth -= 1 }
+  }
+
+  false
+}
+
+// A remark runs from the first parenthesis to the end.
 pub fn parse(text: Str) -> Cell {
+  claim result.is_pinned == shows_pin(text)
+
   (head, remark) = unicode.trim(text).cut('(')
   Cell {
     content: unicode.trim_where(head, c => c == '!' or c.is_space()),
-    is_pinned: head.has('!') or unicode.trim(text).ends_with("!"),
+    is_pinned: has_pin(text),
     remark,
   }
 }

@@ -8,6 +8,11 @@ test "a ! pins a cell, unless it's part of a remark" {
   expect not parse("Anna (thanks!)").is_pinned
 }
 
+test "a ! after a remark pins the cell, whatever follows it" {
+  expect parse(each("Anna (deal)! really", "Anna (deal)! (oven)", "Anna (deal :( !")).is_pinned
+  expect not parse(each("Anna (deal) (oven!)", "Anna (oven (!) too!)", "Anna (hi! Ben")).is_pinned
+}
+
 test "a cell holds a person, an open turn or nothing" {
   expect holder_in(" anna (for Ben) ") == :person("Anna")
   expect holder_in("everyone!") == :person("everyone")

@@ -97,6 +97,8 @@ fn read_heading(line: Line, texts: [Str]) -> List<Column> {
 
 // `texts` begins with the week's own cell, which `columns` leaves out.
 fn read_row(line: Line, texts: [Str], columns: [Column], roommates: Roommates, today: Day) -> Row {
+  claim if succeeds { keeps_pins(result.turns, texts) }
+
   // A lost or extra bar would shift the names to other chores.
   lacks_only_remarks = texts.size == columns.size and columns.last() == :remarks
   if texts.size != columns.size + 1 and not lacks_only_remarks {
@@ -107,6 +109,8 @@ fn read_row(line: Line, texts: [Str], columns: [Column], roommates: Roommates, t
   week = line.read_day(week_cell.content)
   var turns = List<(Turn, Place)>()
   for at, column in columns {
+    invariant keeps_pins(turns, texts)
+
     :chore(chore, effort, heading_width) = column else continue
     cell = cells.parse(texts[at + 1])
     holder = cell.holder(roommates) else continue
@@ -122,4 +126,12 @@ fn read_row(line: Line, texts: [Str], columns: [Column], roommates: Roommates, t
   }
 
   Row { line_number: line.number, week, turns }
+}
+
+// Whether each turn is pinned just when its own cell or its week's cell shows a pin.
+spec fn keeps_pins(turns: [(Turn, Place)], texts: [Str]) -> Bool {
+  every (turn, place) in turns {
+    2 <= place.part <= texts.size
+      and turn.is_pinned == (cells.shows_pin(texts[0]) or cells.shows_pin(texts[place.part - 1]))
+  }
 }

@@ -20,6 +20,11 @@ test "a ! after the date pins the whole week" {
   expect turns.map(turn => turn.is_pinned) == [true, true, true, false]
 }
 
+test "a week's pin can stand between two remarks" {
+  turns = with_rows("| 1970-01-12 (party)! (landlord) | Anna | Ben |").calendar.turns
+  expect turns.map(turn => turn.is_pinned) == [true, true]
+}
+
 test "rows can be in any order, and under several headings" {
   sheet = with_rows("| 1970-01-26 | Anna | |\n\n| Week | Windows (5) |\n| 1970-01-12 | Ben |")
   expect sheet.calendar.weeks == [11, 25]
