@@ -87,12 +87,45 @@ fn read_favor(debtor: Str, words: [Str], roommates: Roommates, line: Line) -> Fa
   Favor { debtor, creditor, points, reason: line.comment() }
 }
 
-// Someone whose earliest move is out has lived here from the start.
 fn tenancies(name: Str, moves: [Move]) -> List<Period> {
-  in_order = moves.sorted_by(move => (move.day, Int(move.direction)))
+  require not moves.is_empty()
+  claim if succeeds { are_tenancies(result, moves) }
+
+  in_order = moves.sorted_by(move => move.day)
+  for at in 1..in_order.size {
+    invariant is_rising(in_order[..at])
+
+    // The lines' order means nothing, so this could be a stay of one day or a stay with no break.
+    move = in_order[at]
+    if in_order[at - 1].day == move.day {
+      fail move.line.mistake("{name} moves twice on {date_of(move.day)}")
+    }
+  }
+
+  pair_up(name, in_order)
+}
+
+// Someone whose earliest move is out has lived here from the start.
+fn pair_up(name: Str, moves: [Move]) -> List<Period> {
+  proved require is_rising(moves)
+  claim if succeeds { are_tenancies(result, moves) }
+
   var periods = List<Period>()
-  var since: Int? = if in_order[0].direction is :moves_out { all_time.first } else { none }
-  for move in in_order {
+  var since: Int? = if moves[0].direction is :moves_out { all_time.first } else { none }
+  for at, move in moves {
+    invariant every period in periods { is_tenancy(period, moves) }
+    invariant if since is some(first) {
+      if at == 0 {
+        first == all_time.first
+      } else {
+        first == moves[at - 1].day and moves[at - 1].direction is :moves_in
+      }
+    }
+
+    invariant every done in 0..at {
+      since == moves[done].day or any period in periods { period.has(moves[done].day) }
+    }
+
     match (move.direction, since) {
       (:moves_in, none) => since = move.day
       (:moves_out, some(first)) => {
@@ -108,4 +141,32 @@ fn tenancies(name: Str, moves: [Move]) -> List<Period> {
 
   if since is some(first) { periods.push(Period { first, last: all_time.last }) }
   periods
+}
+
+spec fn is_rising(moves: [Move]) -> Bool {
+  every later in 0..moves.size {
+    every earlier in 0..later { moves[earlier].day < moves[later].day }
+  }
+}
+
+// Whether each period is a tenancy, and each move begins or ends one of them.
+spec fn are_tenancies(periods: [Period], moves: [Move]) -> Bool {
+  (every period in periods { is_tenancy(period, moves) }) and every move in moves {
+    any period in periods { period.has(move.day) }
+  }
+}
+
+// Whether a period runs from a move in, or from the start, to the next move out, or else for good.
+spec fn is_tenancy(period: Period, moves: [Move]) -> Bool {
+  (period.first == all_time.first or has_move(moves, :moves_in, period.first))
+    and (period.last == all_time.last or has_move(moves, :moves_out, period.last))
+    and every move in moves {
+      if period.first <= move.day <= period.last {
+        move.day == if move.direction is :moves_in { period.first } else { period.last }
+      }
+    }
+}
+
+spec fn has_move(moves: [Move], direction: Direction, day: Int) -> Bool {
+  any move in moves { move.direction == direction and move.day == day }
 }

@@ -31,6 +31,14 @@ test "someone can move out and back in, in any order of lines" {
     == [Period { first: all_time.first, last: 9 }, Period { first: 19, last: 29 }]
 }
 
+test "moving out and in on the same day is refused, since either could come first" {
+  lines = each(
+    "Anna moves out 8.1.2027\nAnna moves in 8.1.2027",
+    "Anna moves in 8.1.2027\nAnna moves out 8.1.2027",
+  )
+  expect mistake_in(lines) == "3: Anna moves twice on 2027-01-08"
+}
+
 test "a mistake is reported with its line" {
   expect mistake_in("Ana away 2027-01-04") == "2: 'Ana' isn't listed after 'Roommates:'"
   expect mistake_in("Anna away 5.1.2027 to 4.1.2027") == "2: this absence ends before it begins"
