@@ -40,6 +40,8 @@ SPEC.md is a short brief. These are the readings that its owner may want to over
 - A `!` pins wherever it is in a cell, unless it's inside parentheses.
 - A cell's remark stays in the cell when its name changes.
 - Nobody can move twice on one day, since the file doesn't say which move comes first.
+- So that no absence or move goes unread, the file is refused if one is on the `Balance:` line, or if
+  a line has a break in it other than LF or CR LF.
 - Names ignore case. A name can't contain `| ! ( ) : , #`, or the words away, moves, owes, open or -.
 - A past or pinned cell can hold any text. Elsewhere, a name that isn't listed is a mistake.
 - Weeks can start on any weekday, but can't overlap. A new heading row can change the chores.

@@ -23,6 +23,7 @@ pub fn read(text: Str, today: Day) -> Sheet {
   var table_lines = List<Line>(), other_lines = List<Line>()
   for at, written in text.trim_prefix("\u{feff}").lines() {
     line = Line { number: at + 1, text: unicode.trim(written) }
+    if line.text.chars.any(is_line_break) { fail line.mistake(hidden_line_break) }
     if line.text.starts_with("|") { table_lines.push(line) } else { other_lines.push(line) }
   }
 
@@ -39,6 +40,13 @@ pub fn read(text: Str, today: Day) -> Sheet {
   calendar = Calendar { roommates, weeks: rows.map(row => row.week), turns }
   Sheet { calendar, places, favors, balance_at }
 }
+
+// An editor may begin a new line at these, and after a remark that line would go unread.
+fn is_line_break(c: Char) -> Bool {
+  c is '\r' | '\u{b}' | '\u{c}' | '\u{85}' | '\u{2028}' | '\u{2029}'
+}
+
+const hidden_line_break = "this line has an unusual line break in it, so please type it again"
 
 // Returns the rows in order of their dates. Each heading applies to the rows that follow it.
 fn read_rows(lines: [Line], roommates: Roommates, today: Day) -> List<Row> {

@@ -56,3 +56,8 @@ test "a table that could be misread is refused" {
   expect mistake_in("| Week |\n| 1970-01-12 |\n| 1970-01-18 |")
     == "3: this overlaps the week of 1970-01-12 on line 2"
 }
+
+test "an absence can't hide in a remark, behind an unusual line break" {
+  line = "# pasted{each("\r", "\u{b}", "\u{2028}")}Anna away 1970-01-12"
+  expect mistake_in("| Week |\n{line}") == "2: {hidden_line_break}"
+}

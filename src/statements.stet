@@ -24,8 +24,14 @@ pub fn read(lines: [Line]) -> Statements {
   var moves = Map<Text, List<Move>>(), favors = List<Favor>(), balance_at: Size? = none
   for line in lines {
     if line.statement().is_empty() or line.after_label("Roommates") is not none { continue }
-    if line.after_label("Balance") is not none {
+    if line.after_label("Balance") is some(summary) {
       if balance_at is not none { fail line.mistake("there's already a 'Balance:' line") }
+
+      // This line is often the file's last, so a new one may get joined to it, and be overwritten.
+      if unicode.words(summary).any(word => word is "away" | "moves") {
+        fail line.mistake("an absence or a move needs a line of its own")
+      }
+
       balance_at = line.number - 1
       continue
     }

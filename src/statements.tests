@@ -57,6 +57,11 @@ test "a line that may be a mistyped absence is never skipped" {
   expect read_text(line) fails Mistake { line_number: 2, .. }
 }
 
+test "an absence or a move that got joined to the balance isn't overwritten" {
+  expect mistake_in("Balance: all even{each("Anna away", " Anna moves out")} 4.1.2027")
+    == "2: an absence or a move needs a line of its own"
+}
+
 test "favors are read with their reasons, and the balance isn't one of them" {
   found = read_text("anna owes Jörg Peter 3  # Bath #2\nBalance: Anna owes 7")
   expect found.favors
