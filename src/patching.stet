@@ -16,9 +16,9 @@ pub fn patch(text: Str, sheet: Sheet, holders: [Holder], new_favors: [Favor] = [
 
   newline = if text.contains("\r\n") { "\r\n" } else { "\n" }
   balance = ledger.balance_line(sheet.favors + new_favors)
-  additions = new_favors.map(favor => favor.line() + newline).join("")
+  statements = new_favors.map(favor => favor.line()) + [balance]
   if sheet.balance_at is some(at) {
-    lines[at] = patch_balance(lines[at], additions + balance)
+    lines[at] = patch_balance(lines[at], statements, newline)
     return lines.join("\n")
   }
 
@@ -26,16 +26,18 @@ pub fn patch(text: Str, sheet: Sheet, holders: [Holder], new_favors: [Favor] = [
   if sheet.favors.is_empty() and new_favors.is_empty() { return patched }
   if not patched.ends_with("\n") { patched.add(newline) }
   if sheet.favors.is_empty() { patched.add("{newline}{favors_heading}{newline}") }
-  "{patched}{additions}{balance}{newline}"
+  "{patched}{statements.join(newline)}{newline}"
 }
 
 const favors_heading = "# Favors, in effort points. Delete a line once it's been paid back."
 
-// Replaces what the line says, and keeps the margins and the comment around that.
-fn patch_balance(line: Str, statement: Str) -> Text {
+// Replaces what the line says, and keeps the margins and the comment around that. Each statement
+// gets the line's indent.
+fn patch_balance(line: Str, statements: [Text], newline: Str) -> Text {
   (before, rest) = unicode.split_prefix_where(line, c => c.is_space() or c == '\u{feff}')
   old_statement = unicode.trim(rest.cut('#').0)
-  "{before}{statement}{rest[old_statement.size..]}"
+  indent = before.trim_prefix("\u{feff}")
+  "{before}{statements.join("{newline}{indent}")}{rest[old_statement.size..]}"
 }
 
 fn patch_row(line: Str, place: Place, was: Holder, holder: Holder) -> Text {

@@ -58,6 +58,17 @@ test "later favors go above the balance" {
     == "Jörg owes Anna 1\nAnna owes Jörg 3  # Kitchen\nBalance: Anna owes 2, Jörg is due 2 # hi\n# bye\n"
 }
 
+test "an indented balance stays indented when a favor goes above it" {
+  expect with_favors("  Balance: all even\n", [favor])
+    == "  Anna owes Jörg 3  # Kitchen\n  Balance: Anna owes 3, Jörg is due 3\n"
+}
+
+test "a byte-order mark stays first when a favor goes above the balance" {
+  text = "\u{feff}Balance: all even\n{top}"
+  expect patch(text, sheet.read(text, 0), [], [favor])
+    == "\u{feff}Anna owes Jörg 3  # Kitchen\nBalance: Anna owes 3, Jörg is due 3\n{top}"
+}
+
 test "the balance follows a favor that was deleted by hand" {
   expect with_favors("Balance: Anna owes 3, Jörg is due 3\n", []) == "Balance: all even\n"
 }
