@@ -109,3 +109,17 @@ test "favors are noted under the table, and only once" with scenarios {
       ]
   })
 }
+
+test "a favor can be added by hand below the balance" with scenarios {
+  text = after + "Clara away 11.1.2027\nBalance: all even\nAnna owes Ben 1\n"
+  with_plan(text, () => {
+    expect run_command(command).exit_code == 0
+    expect read_file("plan") is some(mended)
+      and mended.lines().last_items(3) == [
+        "Clara owes Ben 3  # Kitchen, week of 2027-01-11",
+        "Balance: Clara owes 3, Anna owes 1, Ben is due 4",
+        "Anna owes Ben 1",
+      ]
+    expect run_command(command).stdout.ends_with("Nothing to change.\n")
+  })
+}

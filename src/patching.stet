@@ -15,10 +15,10 @@ pub fn patch(text: Str, sheet: Sheet, holders: [Holder], new_favors: [Favor] = [
   }
 
   newline = if text.contains("\r\n") { "\r\n" } else { "\n" }
-  balance = ledger.balance_line(sheet.favors + new_favors)
+  balance = ledger.balance_line(sheet.favors_with(new_favors))
   statements = new_favors.map(favor => favor.line()) + [balance]
-  if sheet.balance_at is some(at) {
-    lines[at] = patch_balance(lines[at], statements, newline)
+  if sheet.balance_at is some(place) {
+    lines[place.line] = patch_balance(lines[place.line], statements, newline)
     return lines.join("\n")
   }
 

@@ -20,7 +20,7 @@ pub fn revise(text: Str, today: Day) -> Revision {
   after = sheet.read(new_text, today) catch _ { panic("the mended file can't be read") }
   var planned = copy before.calendar
   for at, holder in plan.holders { planned.turns[at].holder = holder }
-  if after.calendar != planned or after.favors != before.favors + new_favors {
+  if after.calendar != planned or after.favors != before.favors_with(new_favors) {
     panic("the mended file differs from the plan")
   }
 

@@ -4,14 +4,25 @@ import ./calendar { Calendar, Points, Turn, days_of }
 import ./cells
 import ./ledger { Favor }
 import ./roommates { Day, Roommates, date_of }
-import ./statements { Statements }
+import ./statements { BalancePlace, Statements }
 import ./syntax { Line, Mistake }
 
 // Where a turn is written: the index of its line, and of its cell among the parts between bars.
 pub data Place { line: Size, part: Size, heading_width: Int }
 
-// `places` has an item for each of the calendar's turns, and `balance_at` is the index of a line.
-pub data Sheet { calendar: Calendar, places: List<Place>, favors: List<Favor>, balance_at: Size? }
+// `places` has an item for each of the calendar's turns.
+pub data Sheet {
+  calendar: Calendar,
+  places: List<Place>,
+  favors: List<Favor>,
+  balance_at: BalancePlace?,
+}
+
+// Returns all the favors in the file's order, once new ones have been put just above the balance.
+pub fn Sheet.favors_with(self, new_favors: [Favor]) -> List<Favor> {
+  above = @balance_at?.favors_above else @favors.size
+  @favors[..above] + new_favors + @favors[above..]
+}
 
 type Column = chore(name: Text, effort: Points, width: Int) | remarks
 data Row { line_number: Int, week: Day, turns: List<(Turn, Place)> }

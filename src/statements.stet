@@ -4,8 +4,10 @@ import ./ledger { Favor }
 import ./roommates { Day, Period, Roommate, Roommates, all_time, date_of }
 import ./syntax { Line, listed_name, single_spaced }
 
-// `balance_at` is the index of the line that sums up the favors.
-pub data Statements { roommates: Roommates, favors: List<Favor>, balance_at: Size? }
+// Where the favors are summed up: the index of that line, and how many of them are above it.
+pub data BalancePlace { line: Size, favors_above: Size }
+
+pub data Statements { roommates: Roommates, favors: List<Favor>, balance_at: BalancePlace? }
 
 type Direction = moves_in | moves_out
 data Move { day: Day, direction: Direction, line: Line }
@@ -21,7 +23,7 @@ pub fn read(lines: [Line]) -> Statements {
     if line.after_label("Roommates") is some(names) { add_roommates(edit roommates, names, line) }
   }
 
-  var moves = Map<Text, List<Move>>(), favors = List<Favor>(), balance_at: Size? = none
+  var moves = Map<Text, List<Move>>(), favors = List<Favor>(), balance_at: BalancePlace? = none
   for line in lines {
     if line.statement().is_empty() or line.after_label("Roommates") is not none { continue }
     if line.after_label("Balance") is some(summary) {
@@ -32,7 +34,7 @@ pub fn read(lines: [Line]) -> Statements {
         fail line.mistake("an absence or a move needs a line of its own")
       }
 
-      balance_at = line.number - 1
+      balance_at = BalancePlace { line: line.number - 1, favors_above: favors.size }
       continue
     }
 

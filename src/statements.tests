@@ -66,7 +66,7 @@ test "favors are read with their reasons, and the balance isn't one of them" {
   found = read_text("anna owes Jörg Peter 3  # Bath #2\nBalance: Anna owes 7")
   expect found.favors
     == [Favor { debtor: "Anna", creditor: "Jörg Peter", points: 3, reason: "Bath #2" }]
-  expect found.balance_at == 2
+  expect found.balance_at == BalancePlace { line: 2, favors_above: 1 }
 }
 
 test "a favor needs two roommates and a number" {
