@@ -149,7 +149,7 @@ fn loose_end(house: Household, at: Int) -> Text? {
 }
 
 // Those who owe come first, and then people are in the order in which the favors name them.
-fn balance_line(debts: [Debt]) -> Text {
+pub fn balance_line(debts: [Debt]) -> Text {
   var named = List<Int>(), items = List<Text>()
   for debt in debts {
     named.push_unique(debt.debtor)

@@ -1,0 +1,153 @@
+// Writes households out in all the ways that people may type them. The household says what's right,
+// so these tests notice what the program would misread both before and after mending.
+import random { Rng }
+import unicode
+import ./calendar { Holder }
+import ./household { Cell, Household, cell_count, chores, date, first_day, monday, names }
+import ./model
+import ./revision { revise }
+import ./roommates { Period }
+import ./sheet
+
+fn one_of(edit rng: Rng, choices: [Text]) -> Text { choices[rng.below(choices.size)] }
+
+fn gap(edit rng: Rng) -> Text { one_of(edit rng, [" ", " ", "  ", "\t", "\u{a0}"]) }
+
+fn margin(edit rng: Rng) -> Text {
+  if rng.chance(0.3) { "" } else { gap(edit rng) }
+}
+
+fn typed_name(edit rng: Rng, who: Int) -> Text {
+  name = names[who].replace(" ", gap(edit rng))
+  one_of(edit rng, [name, unicode.upper(name), unicode.lower(name), name.replace("ö", "o\u{308}")])
+}
+
+fn typed_date(edit rng: Rng, offset: Int) -> Text {
+  day = date(offset)
+  one_of(edit rng, [
+    "{day}",
+    "{day.day}.{day.month}.{day.year}",
+    "{day.day.zero_pad(2)}.{day.month.zero_pad(2)}.{day.year}",
+  ])
+}
+
+fn typed_cell(edit rng: Rng, content: Str, is_pinned: Bool, has_remark: Bool) -> Text {
+  remarks: List<Text> = ["(for Ben)", "(thanks!)", "(oven (!) too)", "(#2: away)", "(a) or (b!)"]
+  remark = if has_remark { margin(edit rng) + one_of(edit rng, remarks) } else { "" }
+  var forms: List<Text> = ["{content}{remark}"]
+  if is_pinned {
+    forms = [
+      "{content}!{remark}",
+      "!{content}{remark}",
+      "{content} !!{remark}",
+      "{content}{remark}!",
+    ]
+    if has_remark { forms.push("{content}{remark}! (really)") }
+  }
+
+  margin(edit rng) + one_of(edit rng, forms) + margin(edit rng)
+}
+
+fn typed_holder(edit rng: Rng, cell: Cell) -> Text {
+  open = one_of(edit rng, ["OPEN", "open"])
+  who = cell.owner else return if cell.is_open { open } else { one_of(edit rng, ["-", ""]) }
+  name = typed_name(edit rng, who)
+  if cell.is_open { "{open},{margin(edit rng)}was {name}" } else { name }
+}
+
+fn typed_row(edit rng: Rng, house: Household, week: Int) -> Text {
+  day = typed_date(edit rng, 7 * week)
+  var cells: List<Text> = [typed_cell(edit rng, day, house.pinned_weeks[week], rng.chance(0.2))]
+  for cell in house.cells[3 * week..3 * week + 3] {
+    cells.push(typed_cell(edit rng, typed_holder(edit rng, cell), cell.is_pinned, cell.has_remark))
+  }
+
+  ending = one_of(edit rng, ["|", "| |", "| Ben away! # (no", "| Anna! |"])
+  "{margin(edit rng)}|{cells.join("|")}{ending}"
+}
+
+fn typed_statement(edit rng: Rng, who: Int, words: [Text]) -> Text {
+  comment = one_of(edit rng, ["", " ", "# Ben away 11.1.2027", "  # Anna moves out | soon!"])
+  "{margin(edit rng)}{typed_name(edit rng, who)} {words.join(gap(edit rng))}{comment}"
+}
+
+// The favors keep their order, since the balance line follows it.
+fn typed(edit rng: Rng, house: Household, favors_above_balance: Int = 0) -> Text {
+  var lines: List<Text> = ["", "# Clara away 4.1.2027 to 4.1.2028", "|---|:-:|"]
+  lines.push("roommates:{names.join(" , ")}, # so far")
+  for trip in house.trips {
+    var words: List<Text> = ["away", typed_date(edit rng, trip.first)]
+    if trip.last != trip.first { words.append(["to", typed_date(edit rng, trip.last)]) }
+    lines.push(typed_statement(edit rng, trip.who, words))
+  }
+
+  for move in house.moves {
+    way = if move.is_in { "in" } else { "out" }
+    lines.push(typed_statement(edit rng, move.who, ["moves", way, typed_date(edit rng, move.day)]))
+  }
+
+  for week in 0..house.pinned_weeks.size { lines.push(typed_row(edit rng, house, week)) }
+  rng.shuffle(edit lines)
+  var heading = "| week |"
+  for at, chore in chores {
+    heading.add("{chore}{margin(edit rng)}({house.efforts[at]})|")
+  }
+
+  lines.insert(lines.find_where(line => line.contains("|")) else 0, "{heading} remarks")
+  var favors = house.debts.map(debt => debt.line())
+  favors.insert(favors_above_balance, "{margin(edit rng)}balance: all even # so far")
+  lines.append(favors)
+  newline = one_of(edit rng, ["\n", "\r\n"])
+  one_of(edit rng, ["", "\u{feff}"]) + lines.join(newline) + one_of(edit rng, ["", newline])
+}
+
+fn holder_of(cell: Cell) -> Holder {
+  who = cell.owner else return :open(none)
+  if cell.is_open { :open(names[who]) } else { :person(names[who]) }
+}
+
+fn check_reading(text: Str, house: Household) {
+  found = sheet.read(text, monday + house.today).calendar
+  for who, name in names {
+    roommate = found.roommates[name]
+    for day in -7..household.day_count + 7 {
+      period = Period { first: monday + day, last: monday + day }
+      expect roommate.is_tenant_during(period) == house.lives_here(who, day)
+      expect roommate.is_home_throughout(period) == house.is_home(who, day)
+    }
+  }
+
+  var expected = List<calendar.Turn>()
+  for at in 0..cell_count {
+    cell = house.cells[at]
+    if not cell.is_turn() { continue }
+    expected.push(calendar.Turn {
+      week: monday + first_day(at),
+      chore: chores[at % 3],
+      effort: house.effort(at),
+      holder: holder_of(cell),
+      is_pinned: house.is_pinned(at),
+      has_remark: cell.has_remark,
+    })
+  }
+
+  expect found.turns == expected
+}
+
+test "pins, trips and moving dates are read right, however they're typed" (seed: u64) {
+  var rng = random.new(seed)
+  house = household.draw(edit rng)
+  check_reading(typed(edit rng, house), house)
+}
+
+test "how a file is typed makes no difference to how it's mended" (seed: u64) {
+  var rng = random.new(seed)
+  house = Household { ..household.draw(edit rng), balance_line: "Balance:" }
+  above = rng.between(0, house.debts.size)
+  revised = revise(typed(edit rng, house, above), monday + house.today)
+  expected = model.mend(house)
+  debts = house.debts[..above] + expected.house.debts[house.debts.size..] + house.debts[above..]
+  expect revised.report == expected.report[..expected.report.size - 1] + [model.balance_line(debts)]
+  check_reading(revised.text, expected.house)
+  expect not revise(revised.text, monday + house.today).is_changed
+}
