@@ -1,4 +1,5 @@
 // One whole run, from the file's old text to its new text, with no input or output.
+import ./audit
 import ./calendar { Turn, is_past }
 import ./favors
 import ./ledger
@@ -11,6 +12,8 @@ import ./sheet
 pub data Revision { text: Text, is_changed: Bool, report: List<Text>, has_open_turns: Bool }
 
 pub fn revise(text: Str, today: Day) -> Revision {
+  claim if succeeds { audit.check(text, result.text, today) returns _ }
+
   before = sheet.read(text, today)
   plan = mending.mend(before.calendar, today)
   new_favors = favors.incurred(before.calendar, plan.steps, before.favors)
@@ -22,6 +25,11 @@ pub fn revise(text: Str, today: Day) -> Revision {
   for at, holder in plan.holders { planned.turns[at].holder = holder }
   if after.calendar != planned or after.favors != before.favors_with(new_favors) {
     panic("the mended file differs from the plan")
+  }
+
+  // That can't notice what was misread both times, so have another reader look too.
+  audit.check(text, new_text, today) catch objection {
+    panic("the mended file failed its audit: {objection.name}")
   }
 
   var lines = report.changes(before.calendar, plan) + report.loose_ends(planned, today)

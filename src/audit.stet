@@ -1,0 +1,99 @@
+// A second opinion on the mended file, before it's saved. It reads the pins, trips and moving dates
+// again from the bare text, so that it notices what the main reader gets wrong every time. Keep it
+// apart from that reader: it imports none of this program's modules on purpose.
+import time
+import unicode
+
+pub type Objection = lost_row | changed_fixed_cell | holder_is_gone | unreadable_date
+
+// Each move is the first day on which it has effect, and whether they live here from then on.
+data Dates { trips: List<(Int, Int)> = [], moves: List<(Int, Bool)> = [] }
+
+// Fails if a past or pinned cell has changed, or if any other names someone who isn't home for it.
+// Both texts have to be ones that the main reader accepts.
+pub fn check(old_text: Str, new_text: Str, today: Int) {
+  people = dates_in(old_text)
+  old_rows = rows_in(old_text)
+  new_rows = rows_in(new_text)
+  if old_rows.map(row => row.size) != new_rows.map(row => row.size) { fail Objection.lost_row }
+
+  var heading = List<Text>()
+  for at, row in old_rows {
+    if content(row[1]).lower_ascii() == "week" {
+      heading = row.map(cell => content(cell).lower_ascii())
+    }
+
+    week = day_in(content(row[1]))
+    for column, cell in row {
+      new_cell = new_rows[at][column]
+      is_chore = 2 <= column < heading.size and heading[column] is not "remarks"
+      if is_chore and week is some(first) and today < first + 7 and not is_pinned(row[1], cell) {
+        dates = people.get(unicode.name_key(content(new_cell))) else continue
+        for day in max(first, today)..first + 7 {
+          if dates.is_gone_on(day) { fail Objection.holder_is_gone }
+        }
+      } else if new_cell != cell {
+        fail Objection.changed_fixed_cell
+      }
+    }
+  }
+}
+
+fn trimmed_lines(text: Str) -> List<Str> {
+  text.lines().map(line => unicode.trim(line.trim_prefix("\u{feff}")))
+}
+
+// Returns the parts between each row's bars, so the week is at index 1.
+fn rows_in(text: Str) -> List<List<Str>> {
+  trimmed_lines(text).filter(line => line.starts_with("|")).map(line => line.split('|').list())
+}
+
+fn content(cell: Str) -> Text { unicode.words(cell.cut('(').0.replace("!", " ")).join(" ") }
+
+fn is_pinned(week_cell: Str, own_cell: Str) -> Bool { has_pin(week_cell) or has_pin(own_cell) }
+
+fn has_pin(cell: Str) -> Bool {
+  var rest = unicode.trim(cell)
+  if rest.ends_with("!") { return true }
+  while rest.cut_last('!') is (before, some(_)) {
+    if before.count("(") <= before.count(")") { return true }
+    rest = before
+  }
+
+  false
+}
+
+fn day_in(word: Str) -> Int? {
+  parts = if word.has('.') { word.split('.').list().reversed() } else { word.split('-').list() }
+  [year, month, day] = parts else return none
+  date = try time.Date.of(try year.to_int(), try month.to_int(), try day.to_int())
+  date.day_number()
+}
+
+// Returns everyone's dates, by the keys of their names.
+fn dates_in(text: Str) -> Map<Text, Dates> {
+  var people = Map<Text, Dates>()
+  for line in trimmed_lines(text) {
+    if line.starts_with("|") { continue }
+    words = unicode.words(line.cut('#').0)
+    verb_at = words.find_where(word => word is "away" | "moves") else continue
+    days = words[verb_at..].filter_map(word => day_in(word))
+    first = days.first() else fail Objection.unreadable_date
+    edit dates = people.get_or_insert(unicode.name_key(words[..verb_at].join(" ")), Dates {})
+    match words[verb_at + 1] {
+      "in" => dates.moves.push((first, true))
+      "out" => dates.moves.push((first + 1, false))
+      else => dates.trips.push((first, days[days.size - 1]))
+    }
+  }
+
+  people
+}
+
+fn Dates.is_gone_on(self, day: Int) -> Bool {
+  if @trips.any(((first, last)) => first <= day <= last) { return true }
+  if @moves.filter(move => move.0 <= day).max() is some((_, is_here)) { return not is_here }
+
+  // All of their moves are still to come, so the first one says where they are until then.
+  @moves.min() is some((_, true))
+}

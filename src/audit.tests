@@ -1,0 +1,69 @@
+// Today is 13 January 2027, which is a Wednesday.
+const today = 20_831
+
+// Audits a file in which the row `was` has become the row `now`.
+fn objection(was: Str, now: Str, dates: Str = "") -> Objection? {
+  top = "Roommates: Anna, Ben\n{dates}\n| Week | Bath (4) | Remarks |\n"
+  check(top + was, top + now, today) catch found { return found }
+  none
+}
+
+// Audits a change from Anna to Ben.
+fn to_ben(row: Str, dates: Str = "") -> Objection? {
+  objection(row, row.replace("Anna", "Ben"), dates)
+}
+
+test "a past week, a pinned turn and a remark can't change" {
+  row = each(
+    "| 6.1.2027 | Anna |",
+    "| 18.1.2027 | Anna! |",
+    "| 18.1.2027 | Anna (deal)! really |",
+    "| 18.1.2027 | Anna (deal :( ! |",
+    "| 18.1.2027 (party)! (loud) | Anna |",
+    "| 18.1.2027 | - | ask Anna |",
+  )
+  expect to_ben(row) == :changed_fixed_cell
+}
+
+test "any other turn can change" {
+  expect to_ben(each("| 7.1.2027 | Anna |", "| 2027-01-18 (party!) | Anna (thanks!) | hi! |"))
+    is none
+}
+
+test "a turn can't go to someone who is gone, or stay with them" {
+  dates = each(
+    "ben away 24.1.2027",
+    "Ben away 2027-01-01 to 2027-01-18 # ski",
+    "Ben moves out 23.1.2027",
+    "Ben moves in 19.1.2027",
+    "Ben moves in 21.1.2027\nBen moves out 19.1.2027",
+  )
+  expect to_ben(each("| 18.1.2027 | Anna |", "| 18.1.2027 | BEN (deal) |"), dates)
+    == :holder_is_gone
+}
+
+test "a turn can go to someone who is only gone on other days" {
+  dates = each(
+    "Ben away 11.1.2027 to 12.1.2027",
+    "Ben away 18.1.2027",
+    "Ben moves out 17.1.2027",
+    "Ben moves in 13.1.2027",
+    "Ben moves in 15.1.2027\nBen moves out 14.1.2027",
+    "Ben moves in 19.1.2027\nBen moves out 18.1.2027",
+    "# Ben away 14.1.2027",
+  )
+  expect to_ben("| 11.1.2027 | Anna |", dates) is none
+}
+
+test "a pinned turn, a past one or a remark can name someone who is gone" {
+  row = each("| 18.1.2027 | Ben! |", "| 4.1.2027 | Ben |", "| 18.1.2027 | - | Ben |")
+  expect objection(row, row, "Ben moves out 1.1.2027") is none
+}
+
+test "no row or cell can be lost" {
+  expect objection("| 18.1.2027 | Anna | hi |", each("", "| 18.1.2027 | Anna |")) == :lost_row
+}
+
+test "a date that it can't read isn't skipped" {
+  expect objection("", "", "Ben away soon") == :unreadable_date
+}
