@@ -1,13 +1,16 @@
 // A calendar while it's being mended. Every change goes through this module, so no search can
-// move a fixed turn, or give a turn to someone who isn't there.
+// move a fixed turn, give a turn to someone who isn't there, or move one without saying why.
 import ./calendar { Calendar, Holder, Turn, can_do }
 import ./roommates { Day }
+import ./steps { Step, Transfer, are_distinct, explains, is_called_for, makes, transfers_of }
 
-// `calendar` is as it was written, and `holders` says who has each of its turns now.
+// `calendar` is as it was written, `holders` says who has each of its turns now, and `steps` says
+// how that came about.
 pub type Draft {
   pub readonly calendar: Calendar,
   pub readonly today: Day,
   pub readonly holders: List<Holder>,
+  pub readonly steps: List<Step> = [],
 }
   claim @holders.size == @calendar.turns.size
   claim every at, turn in @calendar.turns {
@@ -15,6 +18,8 @@ pub type Draft {
       or (@calendar.may_move(turn, @today)
         and is_settled(@calendar, @holders[at], turn.week, @today))
   }
+  claim explains(@steps, @calendar.turns, @holders)
+  claim every step in @steps { is_called_for(step, @calendar, @today) }
 
 // Either the holder can do the turn, or it's open and nobody can.
 pub spec fn is_settled(calendar: Calendar, holder: Holder, week: Int, today: Int) -> Bool {
@@ -39,9 +44,9 @@ pub fn Draft.may_move(self, at: Size) -> Bool {
   at < @holders.size and @calendar.may_move(@turn(at), @today)
 }
 
-// Whether the turn doesn't work as it stands, and may be changed.
+// Whether the turn doesn't work, and is still to be dealt with.
 pub fn Draft.is_broken(self, at: Size) -> Bool {
-  not @turn(at).is_fixed(@today) and not @calendar.works(@holders[at], @turn(at).week, @today)
+  @is_available(at) and not @calendar.works(@holders[at], @turn(at).week, @today)
 }
 
 // Returns the indexes of the turns in the same week as this one, including itself.
@@ -58,14 +63,46 @@ pub fn Draft.is_held_by(self, at: Size, name: Str) -> Bool {
   @holders[at] is :person(holder) and holder == name
 }
 
-pub fn Draft.give(edit self, at: Size, name: Str) {
-  proved require @may_move(at) and @is_free(name, at)
+// Whether a turn may move, and hasn't yet.
+pub fn Draft.is_available(self, at: Size) -> Bool {
+  @may_move(at) and @holders[at] == @turn(at).holder
+}
 
-  @holders[at] = :person(name)
+// Whether each turn is available, and goes to someone who is home for it.
+pub spec fn is_allowed(draft: Draft, transfers: [Transfer]) -> Bool {
+  every transfer in transfers {
+    draft.is_available(transfer.at) and draft.is_free(transfer.taker, transfer.at)
+  }
+}
+
+pub fn Draft.apply(edit self, take step: Step) {
+  proved require is_allowed(self, transfers_of(step)) and is_called_for(step, @calendar, @today)
+  claim makes(transfers_of(step), old @holders, @holders)
+
+  spec before = @holders
+  match step {
+    :gave_back(transfer) | :handed_over(transfer) => give(edit @holders, [transfer])
+    :traded(_, ring) => give(edit @holders, ring)
+  }
+
+  proof steps.explains_one_more(@steps, @calendar.turns, before, @holders, step)
+  @steps.push(step)
+}
+
+fn give(edit holders: List<Holder>, transfers: [Transfer]) {
+  proved require are_distinct(transfers)
+    and every transfer in transfers { transfer.at < holders.size }
+  claim makes(transfers, old holders, holders)
+
+  for done, transfer in transfers {
+    invariant makes(transfers[..done], old holders, holders)
+
+    holders[transfer.at] = :person(transfer.taker)
+  }
 }
 
 pub fn Draft.leave_open(edit self, at: Size) {
-  proved require @may_move(at)
+  proved require @is_available(at)
   proved require every name, _ in @calendar.roommates { not @is_free(name, at) }
 
   if @holders[at] is :person(name) { @holders[at] = :open(name) }

@@ -1,8 +1,7 @@
 // Works out the favors that a plan gives rise to.
 import ./calendar { Calendar, Turn }
 import ./ledger { Favor }
-import ./mending { Step }
-import ./trades { Transfer }
+import ./steps { Step, Transfer }
 
 // `earlier` are the favors that the file already lists.
 pub fn incurred(calendar: Calendar, steps: [Step], earlier: [Favor]) -> List<Favor> {

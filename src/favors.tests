@@ -1,3 +1,4 @@
+import ./mending
 import ./sheet
 import ./syntax
 

@@ -2,10 +2,9 @@
 import ./calendar { Calendar, Holder, can_do }
 import ./draft { Draft, is_settled }
 import ./roommates { Day }
-import ./trades { Transfer }
+import ./steps { Kind, Step, Transfer, explains, is_called_for }
+import ./trades
 import ./workload
-
-pub type Step = gave_back(Transfer) | traded(trades.Kind, List<Transfer>) | handed_over(Transfer)
 
 // `holders` has an item for each of the calendar's turns, and `steps` says how they came about.
 pub data Plan { holders: List<Holder>, steps: List<Step> }
@@ -32,49 +31,66 @@ pub fn mend(calendar: Calendar, today: Day) -> Plan {
     }
   }
 
-  // A calendar that works is left alone.
-  claim if every turn in calendar.turns {
-    turn.is_fixed(today) or calendar.works(turn.holder, turn.week, today)
-  } {
-    every at, turn in calendar.turns { result.holders[at] == turn.holder }
+  // A turn that works only moves in a swap or a chain that mends a broken one.
+  claim every at, turn in calendar.turns {
+    if turn.holder is :person(name) and can_do(calendar, name, turn.week, today) {
+      result.holders[at] == turn.holder or steps.is_traded(result.steps, at, calendar, today)
+    }
   }
 
-  var draft = Draft.new(calendar, today), steps = List<Step>()
-  give_back(edit draft, edit steps)
-  trade(edit draft, edit steps, :swap)
-  trade(edit draft, edit steps, :chain)
-  hand_over(edit draft, edit steps)
-  Plan { holders: draft.holders, steps }
+  // A calendar that's as good as it can be is left alone. That's how every run leaves it.
+  claim if every turn in calendar.turns {
+    turn.is_fixed(today) or is_settled(calendar, turn.holder, turn.week, today)
+  } {
+    result.steps.is_empty()
+      and every at, turn in calendar.turns { result.holders[at] == turn.holder }
+  }
+
+  // The steps are just the turns that changed hands, and each of them mends a broken turn.
+  claim explains(result.steps, calendar.turns, result.holders)
+  claim every step in result.steps { is_called_for(step, calendar, today) }
+
+  var draft = Draft.new(calendar, today)
+  give_back(edit draft)
+  trade(edit draft, :swap)
+  trade(edit draft, :chain)
+  hand_over(edit draft)
+  proof only_trades_move_working_turns(draft)
+  proof is_idle_if_settled(draft)
+  Plan { holders: draft.holders, steps: draft.steps }
 }
 
 // An open turn goes back to the person who had it, if their plans have changed.
-fn give_back(edit draft: Draft, edit steps: List<Step>) {
+fn give_back(edit draft: Draft) {
   for at in 0..draft.holders.size {
     :open(some(owner)) = draft.turn(at).holder else continue
     if draft.is_broken(at) and draft.is_free(owner, at) {
-      steps.push(:gave_back(Transfer { at, taker: owner }))
-      draft.give(at, owner)
+      draft.apply(:gave_back(Transfer { at, taker: owner }))
     }
   }
 }
 
 // Earlier turns choose first. No turn is traded twice.
-fn trade(edit draft: Draft, edit steps: List<Step>, kind: trades.Kind) {
+fn trade(edit draft: Draft, kind: Kind) {
   var offers = trades.offers(draft)
   for broken in offers.filter(offer => offer.is_broken) {
-    invariant every offer in offers { draft.may_move(offer.at) }
+    invariant every offer in offers { trades.is_valid(draft, offer) }
 
     if not draft.is_broken(broken.at) { continue }
     transfers = trades.find(draft, kind, broken, offers) else continue
-    for transfer in transfers { draft.give(transfer.at, transfer.taker) }
     offers.retain(offer => transfers.all(transfer => transfer.at != offer.at))
-    steps.push(:traded(kind, transfers))
+    draft.apply(:traded(kind, transfers))
   }
 }
 
 // Settles every turn that's still broken. Earlier turns come first, so they count toward later
 // ones.
-fn hand_over(edit draft: Draft, edit steps: List<Step>) {
+fn hand_over(edit draft: Draft) {
+  claim every at, turn in draft.calendar.turns {
+    turn.is_fixed(draft.today)
+      or is_settled(draft.calendar, draft.holders[at], turn.week, draft.today)
+  }
+
   for at in 0..draft.holders.size {
     invariant every done, turn in draft.calendar.turns {
       if done < at and not turn.is_fixed(draft.today) {
@@ -84,10 +100,36 @@ fn hand_over(edit draft: Draft, edit steps: List<Step>) {
 
     if not draft.is_broken(at) { continue }
     if workload.least_worked(draft, at) is some(taker) {
-      draft.give(at, taker)
-      steps.push(:handed_over(Transfer { at, taker }))
+      draft.apply(:handed_over(Transfer { at, taker }))
     } else {
       draft.leave_open(at)
+    }
+  }
+}
+
+proof fn only_trades_move_working_turns(draft: Draft) {
+  claim every at, turn in draft.calendar.turns {
+    if turn.holder is :person(name) and can_do(draft.calendar, name, turn.week, draft.today) {
+      draft.holders[at] == turn.holder
+        or steps.is_traded(draft.steps, at, draft.calendar, draft.today)
+    }
+  } by {
+    steps.is_listed(draft.steps, at)
+  }
+}
+
+proof fn is_idle_if_settled(draft: Draft) {
+  claim if every turn in draft.calendar.turns {
+    turn.is_fixed(draft.today) or is_settled(draft.calendar, turn.holder, turn.week, draft.today)
+  } {
+    draft.steps.is_empty()
+      and every at, turn in draft.calendar.turns { draft.holders[at] == turn.holder }
+  } by {
+    if draft.steps.first() is some(step) {
+      first = steps.transfers_of(step)[0]
+      steps.is_listed(draft.steps, first.at)
+      prove steps.is_broken(draft.calendar, first.at, draft.today)
+      prove draft.holders[first.at] != draft.calendar.turns[first.at].holder
     }
   }
 }

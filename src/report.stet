@@ -2,7 +2,7 @@
 import ./calendar { Calendar, is_past }
 import ./mending { Plan }
 import ./roommates { Day }
-import ./trades { Transfer }
+import ./steps { Transfer }
 
 pub fn changes(calendar: Calendar, plan: Plan) -> List<Text> {
   var lines = List<Text>()

@@ -1,20 +1,30 @@
 // Looks for ways to mend a turn in which everyone who gives one up takes another.
-import ./draft { Draft }
+import ./calendar { Calendar }
+import ./draft { Draft, is_allowed }
+import ./steps { Kind, Transfer, is_called_for }
 import ./workload
-
-// The turn at this index goes to `taker`.
-pub data Transfer { at: Size, taker: Text }
 
 // A turn that its owner can put into a trade.
 pub data Offer { at: Size, owner: Text, is_broken: Bool }
 
+pub spec fn is_valid(draft: Draft, offer: Offer) -> Bool {
+  draft.is_available(offer.at) and is_true_to(draft.calendar, draft.today, offer)
+}
+
+pub spec fn is_true_to(calendar: Calendar, today: Int, offer: Offer) -> Bool {
+  calendar.turns.get(offer.at) is some(turn)
+    and turn.holder.owner() == offer.owner
+    and calendar.is_tenant(offer.owner, turn.week)
+    and offer.is_broken == steps.is_broken(calendar, offer.at, today)
+}
+
 // A turn from outside its owner's tenancy isn't offered, since they have nothing to make up for.
 pub fn offers(draft: Draft) -> List<Offer> {
-  claim every offer in result { draft.may_move(offer.at) }
+  claim every offer in result { is_valid(draft, offer) }
 
   var found = List<Offer>()
   for at, turn in draft.calendar.turns {
-    if not draft.may_move(at) or draft.holders[at] != turn.holder { continue }
+    if not draft.is_available(at) { continue }
     owner = turn.holder.owner() else continue
     if draft.calendar.is_tenant(owner, turn.week) {
       found.push(Offer { at, owner, is_broken: draft.is_broken(at) })
@@ -24,20 +34,13 @@ pub fn offers(draft: Draft) -> List<Offer> {
   found
 }
 
-// Whether each turn may move, and goes to someone who is home for it.
-pub spec fn is_allowed(draft: Draft, trade: [Transfer]) -> Bool {
-  every transfer in trade {
-    draft.may_move(transfer.at) and draft.is_free(transfer.taker, transfer.at)
-  }
-}
-
-// A swap is between two turns, and a chain is among three.
-pub type Kind = swap | chain
-
 // Returns the best trade of this kind that mends the broken turn, with that turn first.
 pub fn find(draft: Draft, kind: Kind, broken: Offer, offers: [Offer]) -> List<Transfer>? {
-  proved require draft.may_move(broken.at) and every offer in offers { draft.may_move(offer.at) }
-  claim if result is some(trade) { is_allowed(draft, trade) }
+  proved require is_valid(draft, broken) and broken.is_broken
+  proved require every offer in offers { is_valid(draft, offer) }
+  claim if result is some(trade) {
+    is_allowed(draft, trade) and is_called_for(:traded(kind, trade), draft.calendar, draft.today)
+  }
 
   match kind {
     :swap => {
@@ -54,7 +57,7 @@ pub fn find(draft: Draft, kind: Kind, broken: Offer, offers: [Offer]) -> List<Tr
 fn pass_on(giver: Offer, taker: Offer) -> Transfer { Transfer { at: giver.at, taker: taker.owner } }
 
 fn can_pass_on(draft: Draft, giver: Offer, taker: Offer) -> Bool {
-  draft.is_free(taker.owner, giver.at)
+  giver.owner != taker.owner and draft.is_free(taker.owner, giver.at)
 }
 
 fn can_swap(draft: Draft, first: Offer, second: Offer) -> Bool {
@@ -70,15 +73,18 @@ fn best_swap(draft: Draft, broken: Offer, offers: [Offer]) -> Offer? {
   partners.min_by(offer => upheaval(draft, [broken, offer]))
 }
 
-// This only runs if there's no swap, so the three turns it finds have three different owners.
 fn best_chain(draft: Draft, broken: Offer, offers: [Offer]) -> (Offer, Offer)? {
   proved require draft.may_move(broken.at) and every offer in offers { draft.may_move(offer.at) }
-  claim if result is some((second, third)) { is_chain(draft, broken, second, third) }
+  claim if result is some((second, third)) {
+    offers.has(second) and offers.has(third) and is_chain(draft, broken, second, third)
+  }
 
   thirds = offers.filter(third => can_pass_on(draft, third, broken))
   var chains = List<(Offer, Offer)>()
   for second in offers {
-    invariant every chain in chains { is_chain(draft, broken, chain.0, chain.1) }
+    invariant every chain in chains {
+      offers.has(chain.0) and offers.has(chain.1) and is_chain(draft, broken, chain.0, chain.1)
+    }
 
     if not can_pass_on(draft, broken, second) { continue }
     endings = thirds.filter(third => can_pass_on(draft, second, third))
