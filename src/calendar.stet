@@ -1,5 +1,5 @@
 // The chore calendar as plain values, with nothing of the file's layout.
-import ./roommates { Day, Period, Roommates, date_of, is_home_on }
+import ./roommates { Day, Period, Roommates, date_of, is_home_on, lives_here_on }
 
 // The limit only keeps sums from overflowing. Real chores are worth a few points.
 pub const max_points = 1_000_000
@@ -61,6 +61,10 @@ pub fn Calendar.works(self, holder: Holder, week: Day, today: Day) -> Bool {
 
 // Whether someone lives here on any day of a week.
 pub fn Calendar.is_tenant(self, name: Str, week: Day) -> Bool {
+  claim result
+    == (@roommates.get(name) is some(roommate)
+      and any day in week..week + 7 { lives_here_on(roommate, day) })
+
   @roommates.get(name) is some(roommate) and roommate.is_tenant_during(days_of(week))
 }
 

@@ -1,4 +1,3 @@
-import ./mending
 import ./sheet
 import ./syntax
 
@@ -8,8 +7,8 @@ fn favors_for(rows: [Str], statements: Str) -> List<Text> {
   today = syntax.parse_day("6.1.2027") else panic("that's a date")
   found =
     sheet.read("Roommates: Anna, Ben, Clara\n{statements}\n{heading}\n{rows.join("\n")}", today)
-  steps = mending.mend(found.calendar, today).steps
-  incurred(found.calendar, steps, found.favors).map(favor => favor.line())
+  plan = mending.mend(found.calendar, today)
+  incurred(found.calendar, plan, found.favors).map(favor => favor.line())
 }
 
 const only_anna = ["| 11.1.2027 | - | Anna | - |"]

@@ -20,7 +20,7 @@ pub fn balances(favors: [Favor]) -> Map<Text, Int> {
   totals
 }
 
-spec fn net_due(favors: [Favor], name: Text) -> Int {
+pub spec fn net_due(favors: [Favor], name: Text) -> Int {
   favors.sum(favor => if favor.creditor == name { favor.points } else { 0 })
     - favors.sum(favor => if favor.debtor == name { favor.points } else { 0 })
 }
@@ -36,3 +36,9 @@ pub fn balance_line(favors: [Favor]) -> Text {
 }
 
 pub fn Favor.line(self) -> Text { "{@debtor} owes {@creditor} {@points}  # {@reason}" }
+
+pub proof fn ignores_zeros(favors: [Favor]) {
+  claim every name: Text {
+    net_due(favors.filter(favor => favor.points > 0), name) == net_due(favors, name)
+  }
+}

@@ -16,7 +16,7 @@ pub fn revise(text: Str, today: Day) -> Revision {
 
   before = sheet.read(text, today)
   plan = mending.mend(before.calendar, today)
-  new_favors = favors.incurred(before.calendar, plan.steps, before.favors)
+  new_favors = favors.incurred(before.calendar, plan, before.favors)
   new_text = patching.patch(text, before, plan.holders, new_favors)
 
   // The proofs are about the plan, so make sure that the new text says just what the plan does.

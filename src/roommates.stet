@@ -23,9 +23,13 @@ pub data Roommate { tenancies: List<Period> = [all_time], absences: List<Period>
 // The roommates by name, in the order in which the file lists them.
 pub type Roommates = Map<Text, Roommate>
 
+pub spec fn lives_here_on(roommate: Roommate, day: Int) -> Bool {
+  any tenancy in roommate.tenancies { tenancy.first <= day <= tenancy.last }
+}
+
 // This is what the claims mean by being there: living in the apartment, and not being away.
 pub spec fn is_home_on(roommate: Roommate, day: Int) -> Bool {
-  (any tenancy in roommate.tenancies { tenancy.first <= day <= tenancy.last })
+  lives_here_on(roommate, day)
     and every absence in roommate.absences { day < absence.first or absence.last < day }
 }
 
@@ -41,5 +45,11 @@ pub fn Roommate.is_home_throughout(self, days: Period) -> Bool {
 }
 
 pub fn Roommate.is_tenant_during(self, days: Period) -> Bool {
+  claim result == any day in days.first..=days.last { lives_here_on(self, day) }
+
+  prove every tenancy in @tenancies {
+    if tenancy.overlaps(days) { lives_here_on(self, max(tenancy.first, days.first)) }
+  }
+
   @tenancies.any(tenancy => tenancy.overlaps(days))
 }

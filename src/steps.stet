@@ -53,20 +53,21 @@ pub spec fn times_listed(steps: [Step], at: Int) -> Int {
   steps.sum(step => transfers_of(step).count(transfer => transfer.at == at))
 }
 
-// Whether a step mends a turn that doesn't work, in the way that its name says.
+// Whether a step is what its name says, and mends a turn that doesn't work.
 pub spec fn is_called_for(step: Step, calendar: Calendar, today: Int) -> Bool {
-  turns = calendar.turns
+  is_well_formed(step, calendar) and is_broken(calendar, transfers_of(step)[0].at, today)
+}
+
+pub spec fn is_well_formed(step: Step, calendar: Calendar) -> Bool {
   match step {
-    :gave_back(transfer) => transfer.at < turns.size
-      and turns[transfer.at].holder is :open(some(owner))
+    :gave_back(transfer) => calendar.turns.get(transfer.at) is some(turn)
+      and turn.holder is :open(some(owner))
       and owner == transfer.taker
-    :handed_over(transfer) => is_broken(calendar, transfer.at, today)
+    :handed_over(transfer) => transfer.at < calendar.turns.size
     :traded(:swap, ring) => ring is [first, second]
-      and is_broken(calendar, first.at, today)
       and is_link(calendar, first, second)
       and is_link(calendar, second, first)
     :traded(:chain, ring) => ring is [first, second, third]
-      and is_broken(calendar, first.at, today)
       and is_link(calendar, first, second)
       and is_link(calendar, second, third)
       and is_link(calendar, third, first)
@@ -138,4 +139,34 @@ pub proof fn is_listed(steps: [Step], at: Int) {
   claim (times_listed(steps, at) > 0) == any step in steps {
     any transfer in transfers_of(step) { transfer.at == at }
   }
+}
+
+// Adding something up over the steps' transfers is like adding it up over the turns.
+pub proof fn sum_by_turns(steps: [Step], count: Int, value: fn(Int) -> Int) {
+  require every step in steps {
+    every transfer in transfers_of(step) { transfer.at < count }
+  }
+
+  claim steps.sum(step => transfers_of(step).sum(transfer => value(transfer.at)))
+    == range_list(0, count).sum(at => times_listed(steps, at) * value(at))
+
+  last = steps.last() else return
+  sum_by_turns(steps[..steps.size - 1], count, value)
+  sum_transfers_by_turns(transfers_of(last), count, value)
+}
+
+proof fn sum_transfers_by_turns(transfers: [Transfer], count: Int, value: fn(Int) -> Int) {
+  require every transfer in transfers { transfer.at < count }
+  claim transfers.sum(transfer => value(transfer.at))
+    == range_list(0, count).sum(at => transfers.count(transfer => transfer.at == at) * value(at))
+
+  last = transfers.last() else return
+  rest = transfers[..transfers.size - 1]
+  sum_transfers_by_turns(rest, count, value)
+  sum_differs_at(
+    range_list(0, count),
+    last.at,
+    at => transfers.count(transfer => transfer.at == at) * value(at),
+    at => rest.count(transfer => transfer.at == at) * value(at),
+  )
 }
