@@ -1,6 +1,7 @@
 // A calendar while it's being mended. Every change goes through this module, so no search can
 // move a fixed turn, give a turn to someone who isn't there, or move one without saying why.
 import ./calendar { Calendar, Holder, Turn, can_do }
+import ./precedence { is_in_order, only_loses_trades }
 import ./roommates { Day }
 import ./steps { Step, Transfer, are_distinct, explains, is_called_for, makes, transfers_of }
 
@@ -77,7 +78,10 @@ pub spec fn is_allowed(draft: Draft, transfers: [Transfer]) -> Bool {
 
 pub fn Draft.apply(edit self, take step: Step) {
   proved require is_allowed(self, transfers_of(step)) and is_called_for(step, @calendar, @today)
+  proved require is_in_order(self, step)
   claim makes(transfers_of(step), old @holders, @holders)
+  claim every transfer in transfers_of(step) { @holders[transfer.at] != @turn(transfer.at).holder }
+  claim only_loses_trades(old self, self) by { precedence.follows_availability(old self, self) }
 
   spec before = @holders
   match step {
@@ -104,6 +108,7 @@ fn give(edit holders: List<Holder>, transfers: [Transfer]) {
 pub fn Draft.leave_open(edit self, at: Size) {
   proved require @is_available(at)
   proved require every name, _ in @calendar.roommates { not @is_free(name, at) }
+  claim only_loses_trades(old self, self) by { precedence.follows_availability(old self, self) }
 
   if @holders[at] is :person(name) { @holders[at] = :open(name) }
 }

@@ -1,6 +1,7 @@
 // Finds the turns that no longer work, and mends them.
 import ./calendar { Calendar, Holder, can_do }
 import ./draft { Draft, is_settled }
+import ./precedence { can_start, is_exhausted }
 import ./roommates { Day }
 import ./steps { Kind, Step, Transfer, explains, is_called_for }
 import ./trades
@@ -72,26 +73,50 @@ fn give_back(edit draft: Draft) {
 
 // Earlier turns choose first. No turn is traded twice.
 fn trade(edit draft: Draft, kind: Kind) {
-  var offers = trades.offers(draft)
-  for broken in offers.filter(offer => offer.is_broken) {
-    invariant every offer in offers { trades.is_valid(draft, offer) }
+  proved require if kind is :chain { is_exhausted(draft, :swap) }
+  claim is_exhausted(draft, kind) and is_exhausted(draft, :swap)
 
-    if not draft.is_broken(broken.at) { continue }
+  var offers = trades.offers(draft)
+  for at in 0..draft.holders.size {
+    invariant every offer in offers { trades.is_valid(draft, offer) }
+    invariant trades.are_complete(draft, offers)
+    invariant every done in 0..at { not can_start(draft, kind, done) }
+    invariant if kind is :chain { is_exhausted(draft, :swap) }
+
+    if not draft.is_broken(at) { continue }
+    broken = offers.first_where(offer => offer.at == at) else continue
     transfers = trades.find(draft, kind, broken, offers) else continue
-    offers.retain(offer => transfers.all(transfer => transfer.at != offer.at))
+    spec before = draft
     draft.apply(:traded(kind, transfers))
+    prove not precedence.is_tradable(draft, at)
+    prove not can_start(draft, kind, at)
+    prove every other in 0..draft.holders.size {
+      if precedence.is_tradable(draft, other) {
+        precedence.is_tradable(before, other)
+          and every transfer in transfers { transfer.at != other }
+      }
+    }
+
+    prove trades.are_complete(draft, offers)
+    spec all_offers = offers
+    offers.retain(offer => transfers.all(transfer => transfer.at != offer.at))
+    prove every offer in all_offers {
+      if precedence.is_tradable(draft, offer.at) { offers.has(offer) }
+    }
   }
 }
 
 // Settles every turn that's still broken. Earlier turns come first, so they count toward later
 // ones.
 fn hand_over(edit draft: Draft) {
+  proved require is_exhausted(draft, :swap) and is_exhausted(draft, :chain)
   claim every at, turn in draft.calendar.turns {
     turn.is_fixed(draft.today)
       or is_settled(draft.calendar, draft.holders[at], turn.week, draft.today)
   }
 
   for at in 0..draft.holders.size {
+    invariant is_exhausted(draft, :swap) and is_exhausted(draft, :chain)
     invariant every done, turn in draft.calendar.turns {
       if done < at and not turn.is_fixed(draft.today) {
         is_settled(draft.calendar, draft.holders[done], turn.week, draft.today)

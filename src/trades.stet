@@ -1,6 +1,7 @@
 // Looks for ways to mend a turn in which everyone who gives one up takes another.
 import ./calendar { Calendar }
 import ./draft { Draft, is_allowed }
+import ./precedence { can_start, is_tradable }
 import ./steps { Kind, Transfer, is_called_for }
 import ./workload
 
@@ -18,12 +19,27 @@ pub spec fn is_true_to(calendar: Calendar, today: Int, offer: Offer) -> Bool {
     and offer.is_broken == steps.is_broken(calendar, offer.at, today)
 }
 
+pub spec fn are_complete(draft: Draft, offers: [Offer]) -> Bool {
+  every at in 0..draft.holders.size {
+    if is_tradable(draft, at) {
+      any offer in offers { offer.at == at }
+    }
+  }
+}
+
 // A turn from outside its owner's tenancy isn't offered, since they have nothing to make up for.
 pub fn offers(draft: Draft) -> List<Offer> {
   claim every offer in result { is_valid(draft, offer) }
+  claim are_complete(draft, result)
 
   var found = List<Offer>()
   for at, turn in draft.calendar.turns {
+    invariant every done in 0..at {
+      if is_tradable(draft, done) {
+        any offer in found { offer.at == done }
+      }
+    }
+
     if not draft.is_available(at) { continue }
     owner = turn.holder.owner() else continue
     if draft.calendar.is_tenant(owner, turn.week) {
@@ -41,6 +57,8 @@ pub fn find(draft: Draft, kind: Kind, broken: Offer, offers: [Offer]) -> List<Tr
   claim if result is some(trade) {
     is_allowed(draft, trade) and is_called_for(:traded(kind, trade), draft.calendar, draft.today)
   }
+
+  claim if result is none and are_complete(draft, offers) { not can_start(draft, kind, broken.at) }
 
   match kind {
     :swap => {
@@ -79,9 +97,21 @@ fn best_chain(draft: Draft, broken: Offer, offers: [Offer]) -> (Offer, Offer)? {
     offers.has(second) and offers.has(third) and is_chain(draft, broken, second, third)
   }
 
+  claim if result is none {
+    every second in offers {
+      every third in offers { not is_chain(draft, broken, second, third) }
+    }
+  }
+
   thirds = offers.filter(third => can_pass_on(draft, third, broken))
   var chains = List<(Offer, Offer)>()
-  for second in offers {
+  for done, second in offers {
+    invariant if chains.is_empty() {
+      every tried in offers[..done] {
+        every third in offers { not is_chain(draft, broken, tried, third) }
+      }
+    }
+
     invariant every chain in chains {
       offers.has(chain.0) and offers.has(chain.1) and is_chain(draft, broken, chain.0, chain.1)
     }
