@@ -37,6 +37,7 @@ pub fn Turn.label(self) -> Text { "{@chore}, week of {date_of(@week)}" }
 
 // Weeks and turns are in order of their dates.
 pub data Calendar { roommates: Roommates, weeks: List<Day>, turns: List<Turn> }
+  where every at in 1..turns.size { turns[at - 1].week <= turns[at].week }
 
 // This is what the claims mean by being able to do a turn.
 pub spec fn can_do(calendar: Calendar, name: Str, week: Int, today: Int) -> Bool {

@@ -86,6 +86,13 @@ fn best_swap(draft: Draft, broken: Offer, offers: [Offer]) -> Offer? {
   proved require draft.may_move(broken.at) and every offer in offers { draft.may_move(offer.at) }
   claim if result is some(partner) { offers.has(partner) and can_swap(draft, broken, partner) }
   claim (result is none) == every offer in offers { not can_swap(draft, broken, offer) }
+  claim if result is some(partner) {
+    every offer in offers {
+      if can_swap(draft, broken, offer) {
+        score(draft, [broken, partner]) <= score(draft, [broken, offer])
+      }
+    }
+  }
 
   partners = offers.filter(offer => can_swap(draft, broken, offer))
   partners.min_by(offer => upheaval(draft, [broken, offer]))
@@ -97,18 +104,22 @@ fn best_chain(draft: Draft, broken: Offer, offers: [Offer]) -> (Offer, Offer)? {
     offers.has(second) and offers.has(third) and is_chain(draft, broken, second, third)
   }
 
-  claim if result is none {
-    every second in offers {
-      every third in offers { not is_chain(draft, broken, second, third) }
+  claim every second in offers {
+    every third in offers {
+      if is_chain(draft, broken, second, third) {
+        result is some(best) and is_no_worse(draft, broken, best, second, third)
+      }
     }
   }
 
   thirds = offers.filter(third => can_pass_on(draft, third, broken))
   var chains = List<(Offer, Offer)>()
   for done, second in offers {
-    invariant if chains.is_empty() {
-      every tried in offers[..done] {
-        every third in offers { not is_chain(draft, broken, tried, third) }
+    invariant every tried in offers[..done] {
+      every third in offers {
+        if is_chain(draft, broken, tried, third) {
+          any chain in chains { is_no_worse(draft, broken, chain, tried, third) }
+        }
       }
     }
 
@@ -118,11 +129,22 @@ fn best_chain(draft: Draft, broken: Offer, offers: [Offer]) -> (Offer, Offer)? {
 
     if not can_pass_on(draft, broken, second) { continue }
     endings = thirds.filter(third => can_pass_on(draft, second, third))
+    prove every ending in endings { offers.has(ending) and draft.may_move(ending.at) }
     third = endings.min_by(ending => upheaval(draft, [broken, second, ending])) else continue
     chains.push((second, third))
   }
 
   chains.min_by(((second, third)) => upheaval(draft, [broken, second, third]))
+}
+
+spec fn is_no_worse(
+  draft: Draft,
+  first: Offer,
+  rest: (Offer, Offer),
+  second: Offer,
+  third: Offer,
+) -> Bool {
+  score(draft, [first, rest.0, rest.1]) <= score(draft, [first, second, third])
 }
 
 spec fn is_chain(draft: Draft, first: Offer, second: Offer, third: Offer) -> Bool {
@@ -138,6 +160,9 @@ spec fn is_chain(draft: Draft, first: Offer, second: Offer, third: Offer) -> Boo
 // importance, it counts the working turns that move, the other chores that their takers have in the
 // same weeks, the difference in effort, and the days between the turns.
 fn upheaval(draft: Draft, ring: [Offer]) -> (Int, Int, Int, Int) {
+  proved require 2 <= ring.size <= 3 and every offer in ring { offer.at < draft.holders.size }
+  claim result == score(draft, ring)
+
   var crowding = 0, unevenness = 0, distance = 0
   for position, offer in ring {
     next = ring[(position + 1) % ring.size]
@@ -148,3 +173,23 @@ fn upheaval(draft: Draft, ring: [Offer]) -> (Int, Int, Int, Int) {
 
   (ring.count(offer => not offer.is_broken), crowding, unevenness, distance)
 }
+
+// This is what the claims mean by the best trade. Going once round two or three turns covers the
+// gap between the least and the greatest twice.
+spec fn score(draft: Draft, ring: [Offer]) -> (Int, Int, Int, Int) {
+  opaque
+  a = ring[0]
+  b = ring[1]
+  c = ring[ring.size - 1]
+  turns = draft.calendar.turns
+  (
+    ring.count(offer => not offer.is_broken),
+    workload.chores_in(draft, b.owner, turns[a.at].week)
+      + workload.chores_in(draft, a.owner, turns[c.at].week)
+      + if ring.size == 3 { workload.chores_in(draft, c.owner, turns[b.at].week) } else { 0 },
+    2 * spread(turns[a.at].effort, turns[b.at].effort, turns[c.at].effort),
+    2 * spread(turns[a.at].week, turns[b.at].week, turns[c.at].week),
+  )
+}
+
+spec fn spread(a: Int, b: Int, c: Int) -> Int { max(a, max(b, c)) - min(a, min(b, c)) }

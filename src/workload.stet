@@ -10,30 +10,77 @@ pub fn least_worked(draft: Draft, at: Size) -> Text? {
     every name, _ in draft.calendar.roommates { not draft.is_free(name, at) }
   }
 
+  // Nobody who is free has done less.
+  claim if result is some(taker) {
+    every name, _ in draft.calendar.roommates {
+      if draft.is_free(name, at) {
+        not (points_per_week(draft, name, at) < points_per_week(draft, taker, at))
+      }
+    }
+  }
+
   free = draft.calendar.roommates.keys().filter(name => draft.is_free(name, at))
   free.min_by(name => (points_per_week(draft, name, at), turns_that_week(draft, name, at)))
 }
 
-// Counts up to the end of this turn's week, and only divides by the weeks since they moved in, so
-// that a newcomer has nothing to catch up on.
+// Only divides by the weeks since they moved in, so that a newcomer has nothing to catch up on.
 fn points_per_week(draft: Draft, name: Str, at: Size) -> F64 {
-  var points = 0
-  for other in 0..draft.same_week(at).1 {
-    if draft.is_held_by(other, name) { points += draft.turn(other).effort }
-  }
+  proved require at < draft.holders.size
 
   last_week = draft.turn(at).week
   weeks =
     draft.calendar.weeks.count(week => week <= last_week and draft.calendar.is_tenant(name, week))
-  F64(points) / F64(weeks)
+  F64(points_so_far(draft, name, at)) / F64(weeks)
+}
+
+// Counts up to the end of this turn's week.
+fn points_so_far(draft: Draft, name: Str, at: Size) -> Int {
+  proved require at < draft.holders.size
+  claim result == range_list(0, draft.holders.size)
+    .sum(other => points_by(draft, name, draft.turn(at).week, other))
+
+  var points = 0
+  for other in 0..draft.same_week(at).1 {
+    invariant points
+      == range_list(0, other).sum(done => points_by(draft, name, draft.turn(at).week, done))
+
+    if draft.is_held_by(other, name) { points += draft.turn(other).effort }
+  }
+
+  points
+}
+
+spec fn points_by(draft: Draft, name: Str, last_week: Int, at: Int) -> Int {
+  turn = draft.calendar.turns.get(at) else return 0
+  if turn.week <= last_week and draft.holders[at] == :person(name) { turn.effort } else { 0 }
 }
 
 pub fn turns_that_week(draft: Draft, name: Str, at: Size) -> Int {
+  proved require at < draft.holders.size
+  claim result == chores_in(draft, name, draft.turn(at).week)
+
   (first, end) = draft.same_week(at)
   var count = 0
   for other in first..end {
+    invariant count
+      == range_list(0, other).count(done => holds_in(draft, name, draft.turn(at).week, done))
+
     if draft.is_held_by(other, name) { count += 1 }
   }
 
+  proof range_list_join(0, end, draft.holders.size)
+  prove range_list(end, draft.holders.size)
+      .count(later => holds_in(draft, name, draft.turn(at).week, later))
+    == 0
   count
+}
+
+pub spec fn chores_in(draft: Draft, name: Str, week: Int) -> Int {
+  range_list(0, draft.holders.size).count(at => holds_in(draft, name, week, at))
+}
+
+spec fn holds_in(draft: Draft, name: Str, week: Int, at: Int) -> Bool {
+  draft.calendar.turns.get(at) is some(turn)
+    and turn.week == week
+    and draft.holders[at] == :person(name)
 }
