@@ -39,6 +39,12 @@ pub fn Turn.label(self) -> Text { "{@chore}, week of {date_of(@week)}" }
 pub data Calendar { roommates: Roommates, weeks: List<Day>, turns: List<Turn> }
   where every at in 1..turns.size { turns[at - 1].week <= turns[at].week }
 
+// `holders` has an item for each turn.
+pub fn Calendar.with_holders(self, holders: [Holder]) -> Calendar {
+  turns = List.filled_by(@turns.size, at => Turn { ..@turns[at], holder: holders[at] })
+  Calendar { ..self, turns }
+}
+
 // This is what the claims mean by being able to do a turn.
 pub spec fn can_do(calendar: Calendar, name: Str, week: Int, today: Int) -> Bool {
   calendar.roommates.get(name) is some(roommate) and every day in week..week + 7 {

@@ -9,6 +9,9 @@ import ./revision { Revision, revise }
 import ./roommates { Day }
 import ./syntax { Mistake }
 
+// Nothing is saved in any other way than by `mend_file`.
+claim never uses files except [files.read, mend_file]
+
 // Mends a chore calendar in place, after someone has added an absence or a moving date.
 // Exits with 1 if a turn is left open, and with 2 if the file can't be mended.
 data Options {

@@ -12,6 +12,11 @@ import ./sheet
 pub data Revision { text: Text, is_changed: Bool, report: List<Text>, has_open_turns: Bool }
 
 pub fn revise(text: Str, today: Day) -> Revision {
+  // These hold because of the two checks below, so neither can be dropped unnoticed.
+  claim if succeeds and sheet.read(text, today) returns was {
+    sheet.read(result.text, today) returns now and is_mended(was, now, today)
+  }
+
   claim if succeeds { audit.check(text, result.text, today) returns _ }
 
   before = sheet.read(text, today)
@@ -21,8 +26,7 @@ pub fn revise(text: Str, today: Day) -> Revision {
 
   // The proofs are about the plan, so make sure that the new text says just what the plan does.
   after = sheet.read(new_text, today) catch _ { panic("the mended file can't be read") }
-  var planned = copy before.calendar
-  for at, holder in plan.holders { planned.turns[at].holder = holder }
+  planned = before.calendar.with_holders(plan.holders)
   if after.calendar != planned or after.favors != before.favors_with(new_favors) {
     panic("the mended file differs from the plan")
   }
@@ -47,4 +51,10 @@ pub fn revise(text: Str, today: Day) -> Revision {
       turn => turn.holder is :open(_) and not is_past(turn.week, today)
     ),
   }
+}
+
+spec fn is_mended(was: sheet.Sheet, now: sheet.Sheet, today: Day) -> Bool {
+  plan = mending.mend(was.calendar, today)
+  now.calendar == was.calendar.with_holders(plan.holders)
+    and now.favors == was.favors_with(favors.incurred(was.calendar, plan, was.favors))
 }
