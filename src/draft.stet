@@ -109,17 +109,13 @@ fn give(edit holders: List<Holder>, transfers: [Transfer]) {
     and every transfer in transfers { transfer.at < holders.size }
   claim makes(transfers, old holders, holders)
 
-  for done, transfer in transfers {
-    invariant makes(transfers[..done], old holders, holders)
-
-    holders[transfer.at] = :person(transfer.taker)
-  }
+  for transfer in transfers { holders[transfer.at] = :person(transfer.taker) }
 }
 
 pub fn Draft.leave_open(edit self, at: Size) {
   proved require @is_available(at)
   proved require every name, _ in @calendar.roommates { not @is_free(name, at) }
-  claim only_loses_trades(old self, self) by { precedence.follows_availability(old self, self) }
+  claim only_loses_trades(old self, self)
 
   if @holders[at] is :person(name) { @holders[at] = :open(name) }
 }

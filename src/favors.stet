@@ -33,7 +33,6 @@ pub fn incurred(calendar: Calendar, plan: Plan, earlier: [Favor]) -> List<Favor>
     favors.append(for_step(calendar, step, earlier))
   }
 
-  proof ledger.ignores_zeros(favors)
   favors.filter(favor => favor.points > 0)
 }
 

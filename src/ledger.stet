@@ -36,9 +36,3 @@ pub fn balance_line(favors: [Favor]) -> Text {
 }
 
 pub fn Favor.line(self) -> Text { "{@debtor} owes {@creditor} {@points}  # {@reason}" }
-
-pub proof fn ignores_zeros(favors: [Favor]) {
-  claim every name: Text {
-    net_due(favors.filter(favor => favor.points > 0), name) == net_due(favors, name)
-  }
-}

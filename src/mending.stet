@@ -88,8 +88,13 @@ fn trade(edit draft: Draft, kind: Kind) {
     transfers = trades.find(draft, kind, broken, offers) else continue
     spec before = draft
     draft.apply(:traded(kind, transfers))
+
+    // The broken turn has moved, so it can't begin another trade. Without this, the proof is slow.
+    prove transfers[0].at == at and draft.holders[at] != draft.turn(at).holder
     prove not precedence.is_tradable(draft, at)
     prove not can_start(draft, kind, at)
+
+    // The turns that can still be traded weren't in this trade, so their offers are kept.
     prove every other in 0..draft.holders.size {
       if precedence.is_tradable(draft, other) {
         precedence.is_tradable(before, other)
@@ -152,9 +157,7 @@ proof fn is_idle_if_settled(draft: Draft) {
   } by {
     if draft.steps.first() is some(step) {
       first = steps.transfers_of(step)[0]
-      steps.is_listed(draft.steps, first.at)
       prove steps.is_broken(draft.calendar, first.at, draft.today)
-      prove draft.holders[first.at] != draft.calendar.turns[first.at].holder
     }
   }
 }

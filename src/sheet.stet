@@ -128,8 +128,6 @@ fn read_row(line: Line, texts: [Str], columns: [Column], roommates: Roommates, t
   week = line.read_day(week_cell.content)
   var turns = List<(Turn, Place)>()
   for at, column in columns {
-    invariant keeps_pins(turns, texts)
-
     :chore(chore, effort, heading_width) = column else continue
     cell = cells.parse(texts[at + 1])
     holder = cell.holder(roommates) else continue

@@ -101,8 +101,6 @@ fn tenancies(name: Str, moves: [Move]) -> List<Period> {
 
   in_order = moves.sorted_by(move => move.day)
   for at in 1..in_order.size {
-    invariant is_rising(in_order[..at])
-
     // The lines' order means nothing, so this could be a stay of one day or a stay with no break.
     move = in_order[at]
     if in_order[at - 1].day == move.day {
@@ -121,7 +119,6 @@ fn pair_up(name: Str, moves: [Move]) -> List<Period> {
   var periods = List<Period>()
   var since: Int? = if moves[0].direction is :moves_out { all_time.first } else { none }
   for at, move in moves {
-    invariant every period in periods { is_tenancy(period, moves) }
     invariant if since is some(first) {
       if at == 0 {
         first == all_time.first

@@ -117,21 +117,7 @@ pub proof fn explains_one_more(
 
   prove every at in 0..turns.size {
     times_listed(steps + [step], at) == times_listed(steps, at) + Int(after[at] != before[at])
-  } by {
-    counts_once(transfers_of(step), at)
   }
-
-  prove every earlier in steps { is_carried_out(transfers_of(earlier), after) } by {
-    prove every transfer in transfers_of(earlier) { times_listed(steps, transfer.at) > 0 } by {
-      is_listed(steps, transfer.at)
-    }
-  }
-}
-
-proof fn counts_once(transfers: [Transfer], at: Int) {
-  require are_distinct(transfers)
-  claim transfers.count(transfer => transfer.at == at)
-    == Int(any transfer in transfers { transfer.at == at })
 }
 
 pub proof fn is_listed(steps: [Step], at: Int) {

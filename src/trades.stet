@@ -58,6 +58,7 @@ pub fn find(draft: Draft, kind: Kind, broken: Offer, offers: [Offer]) -> List<Tr
     is_allowed(draft, trade) and is_called_for(:traded(kind, trade), draft.calendar, draft.today)
   }
 
+  claim if result is some(trade) { trade[0].at == broken.at }
   claim if result is none and are_complete(draft, offers) { not can_start(draft, kind, broken.at) }
 
   match kind {
