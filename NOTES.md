@@ -42,7 +42,8 @@ SPEC.md is a short brief. These are the readings that its owner may want to over
 - Nobody can move twice on one day, since the file doesn't say which move comes first.
 - So that no absence or move goes unread, the file is refused if one is on the `Balance:` line, or if
   a line has a break in it other than LF or CR LF.
-- Names ignore case. A name can't contain `| ! ( ) : , #`, or the words away, moves, owes, open or -.
+- Names ignore case. A name can't contain `| ! ( ) : , #`, a byte-order mark, or the words away,
+  moves, owes, open or -.
 - A past or pinned cell can hold any text. Elsewhere, a name that isn't listed is a mistake.
 - Weeks can start on any weekday, but can't overlap. A new heading row can change the chores.
 - A chore or a favor is worth from 0 to 1,000,000 points.

@@ -32,9 +32,7 @@ pub fn revise(text: Str, today: Day) -> Revision {
   }
 
   // That can't notice what was misread both times, so have another reader look too.
-  audit.check(text, new_text, today) catch objection {
-    panic("the mended file failed its audit: {objection.name}")
-  }
+  audit.check(text, new_text, today) catch _ { panic("the mended file failed its audit") }
 
   var lines = report.changes(before.calendar, plan) + report.loose_ends(planned, today)
   for favor in new_favors {

@@ -77,6 +77,7 @@ fn add_roommates(edit roommates: Roommates, names: Str, line: Line) {
 
 fn is_usable_name(name: Str) -> Bool {
   name.find_in(reserved_characters) is none
+    and not name.contains("\u{feff}")  // At the start of a line, this could be a byte-order mark.
     and not unicode.words(name).any(word => reserved_words.has(unicode.name_key(word)))
 }
 

@@ -52,6 +52,10 @@ test "a mistake is reported with its line" {
     == "2: Anna has already moved out by 2027-02-01"
 }
 
+test "a name can't have a byte-order mark in it" {
+  expect mistake_in("Roommates: \u{feff}Ben") == "2: '\u{feff}Ben' can't be used as a name"
+}
+
 test "a line that may be a mistyped absence is never skipped" {
   line = each("Anna awya 2027-01-04", "Anna away 4.1.2027 and 8.1.2027", "Anna moves 4.1.2027")
   expect read_text(line) fails Mistake { line_number: 2, .. }
