@@ -11,6 +11,8 @@ SPEC.md is a short brief. These are the readings that its owner may want to over
 - **Has a newcomer "done the least"?** Not by arriving late, or they'd get every spare turn for
   months. Points are compared per week lived in the apartment.
 - **What if a pinned turn's holder is away?** The pin wins, and the report points it out.
+- **What if someone moves out and in on the same day?** The file is refused, since the lines can be
+  in any order, and it could mean a stay of one day or a stay with no break.
 
 ## Rules that must always hold
 1. Past weeks and pinned turns never change.
@@ -20,6 +22,9 @@ SPEC.md is a short brief. These are the readings that its owner may want to over
 5. Our remarks and layout survive. Only the mended cells and the favors change, and a file that
    can't be understood or saved stays as it was.
 6. A calendar that works is left alone, so running the command twice does no more than once.
+7. A turn that works only moves in a swap or a chain that mends a broken one. Swaps come before
+   chains, and chains before handovers. The report lists just the turns that changed hands.
+8. The new favors match the effort that changed hands.
 
 ## Other rules
 - A week is past once its seventh day is over. In the current week, only today and later days count.
@@ -35,11 +40,12 @@ SPEC.md is a short brief. These are the readings that its owner may want to over
   a turn while it's open, or for one that was typed as plain `OPEN`.
 - A leaver who was due points for a turn that they now won't do passes them on to its new holder.
   That turn is recognized by the remark on the favor's line.
+- New favors go just above the `Balance:` line. Those that are typed below it count too.
 - Deleting an absence doesn't undo its swaps or favors. Only open turns go back.
 - A newcomer only gets turns that are broken or open. Working turns aren't shared out again.
-- A `!` pins wherever it is in a cell, unless it's inside parentheses.
+- A `!` pins wherever it is in a cell, unless it's inside parentheses. One that ends the cell
+  always pins.
 - A cell's remark stays in the cell when its name changes.
-- Nobody can move twice on one day, since the file doesn't say which move comes first.
 - So that no absence or move goes unread, the file is refused if one is on the `Balance:` line, or if
   a line has a break in it other than LF or CR LF.
 - Names ignore case. A name can't contain `| ! ( ) : , #`, a byte-order mark, or the words away,

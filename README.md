@@ -58,13 +58,42 @@ One day away frees you for the whole week. If you'll do the chore anyway, or hav
 **Proved,** for any calendar once it has been read:
 - Past weeks and pinned turns never change.
 - Every other turn ends up with a roommate who lives here and isn't away on any remaining day of its
-  week, or else it's open and there is no such roommate.
-- A turn that works stays put if it has a remark or its week has begun. If all turns work, none moves.
+  week, or else it's open and there is no such roommate. A turn that's left open keeps its owner.
+- A turn that works only moves in a swap or a chain that mends a broken turn, and in which its owner
+  takes another. It stays put if it has a remark or its week has begun.
+- The steps that the report is written from list each turn that went to a new person, once, with
+  that person, and no other turn. Turns that are left open are reported apart from the steps.
+- A chain is only made when no swap is left, and a handover only when neither is left. That's among
+  the turns that haven't moved yet, so other choices might have allowed more swaps.
+- The search for a turn's swap or chain finds one that no other beats, by the order in NOTES.md.
+- The search for who has done the least finds someone whom no free roommate beats on points per
+  week. The points are proved to be the table's. Counting the weeks is only tested.
+- If every turn that could change either works, or is open with nobody to do it, none moves. Every
+  run leaves the turns that way.
+- Each person's new favors come to the effort that they took on for others, less what others took on
+  for them. A turn from outside its owner's tenancy counts only for the credit that they had for it.
+- Each new favor is for a turn that went from its debtor to its creditor, and is at most its effort.
 - Each person's balance is what they're due less what they owe, and the balances sum to zero.
 
-**Checked on every run,** before saving: the new text reads back as the planned turns and favors.
+**Proved of the reader,** when it accepts a file: once a row is split into cells, a turn is pinned
+just when its own cell or its week's cell shows a pin. Once someone's moving dates are read, each
+tenancy runs from a move in to the next move out, and no move is left out.
 
-**Only tested:** reading the file and today's date; which swap, chain or person is chosen; how much
-each favor is worth; the wording of the balance line and the report; that remarks and layout
-survive; that a second run changes nothing; and that a crash, a full disk or a second run at the
-same time leaves a whole file. Ten years of turns take under a second.
+**Checked on every run,** before saving. If either check fails, that's a bug in the program, which
+stops with exit code 101 and leaves the file as it was.
+- The new text reads back as the planned turns and favors.
+- A second reader, which shares none of the first one's code, finds no change in a past or pinned
+  cell, and nobody in any other turn who is away or doesn't live here. It can't notice a rule that
+  both readers get wrong, or someone who is wrongly taken to be gone.
+
+**Only tested:**
+- Reading lines, names, dates and today's date, and that a good file is accepted. Generated
+  households are typed in many ways, and have to read back as they were meant.
+- That earlier turns choose first, how ties fall, that an open turn goes back to its owner first,
+  and how a trade's difference in effort is split into favors.
+- The wording of the report and the balance line, that remarks and layout survive, and that a second
+  run leaves the text alone. Whole files and reports are compared with a plain model's, as they're
+  edited and mended over several weeks.
+- That a crash, a full disk or a second run at the same time leaves a whole file.
+
+Ten years of turns take under a second.
