@@ -123,3 +123,13 @@ test "a favor can be added by hand below the balance" with scenarios {
     expect run_command(command).stdout.ends_with("Nothing to change.\n")
   })
 }
+
+test "a row, a favor or a remark on the balance line isn't erased" with scenarios {
+  added = each("| 2027-01-18 | Ben! | |", "Ben owes Clara 3", " (cake on Friday)")
+  text = "{after}Balance: all even{added}\n"
+  with_plan(text, () => {
+    outcome = run_command(command)
+    expect read_file("plan") == text
+    expect outcome.exit_code == 2 and outcome.stderr.starts_with("mend-chores: plan:9: ")
+  })
+}
