@@ -90,3 +90,30 @@ test "no run of trips gets anyone out of work, or gives them work for nothing" (
     }
   }
 }
+
+// Things that a roommate might add to the file, which no drawn household has already.
+const additions: List<Text> = [
+  "| 2028-01-03 | Anna! | Ben | Clara | party |",
+  "Anna away 2028-01-03",
+  "Ben moves out 2029-01-01",
+  "Ben owes Clara 77",
+  "Roommates: Deniz",
+  "(paid in beer)",
+  "ask the landlord",
+  "# ask the landlord",
+]
+
+test "whatever is added to the end of a line is kept, or else the file is refused" (seed: u64) {
+  var rng = random.new(seed)
+  house = Household { ..household.draw(edit rng), balance_line: "Balance:" }
+  lines = (if rng.chance(0.5) { house } else { model.mend(house).house }).written()
+    .lines()
+    .map(line => copy line)
+  for at in 0..lines.size {
+    added = additions[rng.below(additions.size)]
+    var edited = copy lines
+    edited[at].add(["", " ", ", "][rng.below(3)] + added)
+    revised = revise(edited.join("\n"), monday + house.today) catch _ { continue }
+    expect revised.text.contains(added)
+  }
+}
