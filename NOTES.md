@@ -46,8 +46,9 @@ SPEC.md is a short brief. These are the readings that its owner may want to over
 - A `!` pins wherever it is in a cell, unless it's inside parentheses. One that ends the cell
   always pins.
 - A cell's remark stays in the cell when its name changes.
-- So that no absence or move goes unread, the file is refused if one is on the `Balance:` line, or if
-  a line has a break in it other than LF or CR LF.
+- The file is refused if the `Balance:` line has anything before its `#` but a balance, since that
+  would be overwritten. The balance can be out of date, and name someone who isn't listed.
+- So that no line goes unread, the file is refused if one has a break in it other than LF or CR LF.
 - Names ignore case. A name can't contain `| ! ( ) : , #`, a byte-order mark, or the words away,
   moves, owes, open or -.
 - A past or pinned cell can hold any text. Elsewhere, a name that isn't listed is a mistake.

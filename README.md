@@ -33,7 +33,7 @@ which gives its number and changes nothing.
 | `Emil moves out 2027-01-31` | His last day. He can move in again later, as after a sublet |
 | `Fatima moves in 2027-02-01` | Her first day |
 | `Anna owes Ben 3` | A favor, in effort points. Delete it once it's been paid back |
-| `Balance: …` | The sum of the favors, which each run rewrites |
+| `Balance: …` | The sum of the favors, which each run rewrites. Only a `#` remark can share its line |
 | `# anything` | A remark, which can also follow any of the lines above |
 
 Each row of the table begins with `|` and the first day of its week. The heading gives each chore's

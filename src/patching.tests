@@ -54,7 +54,7 @@ test "the first favor starts a list at the end of the file" {
 }
 
 test "later favors go above the balance" {
-  expect with_favors("Jörg owes Anna 1\nBalance: old # hi\n# bye\n", [favor])
+  expect with_favors("Jörg owes Anna 1\nBalance: all even # hi\n# bye\n", [favor])
     == "Jörg owes Anna 1\nAnna owes Jörg 3  # Kitchen\nBalance: Anna owes 2, Jörg is due 2 # hi\n# bye\n"
 }
 

@@ -28,12 +28,7 @@ pub fn read(lines: [Line]) -> Statements {
     if line.statement().is_empty() or line.after_label("Roommates") is not none { continue }
     if line.after_label("Balance") is some(summary) {
       if balance_at is not none { fail line.mistake("there's already a 'Balance:' line") }
-
-      // This line is often the file's last, so a new one may get joined to it, and be overwritten.
-      if unicode.words(summary).any(word => word is "away" | "moves") {
-        fail line.mistake("an absence or a move needs a line of its own")
-      }
-
+      if not is_only_a_balance(summary) { fail line.mistake(crowded_balance) }
       balance_at = BalancePlace { line: line.number - 1, favors_above: favors.size }
       continue
     }
@@ -64,6 +59,26 @@ fn not_understood(line: Line) -> syntax.Mistake {
       + "'NAME owes NAME POINTS', a row that begins with |, or a remark that begins with #"
   )
 }
+
+// Each run overwrites the balance, so anything else on its line would be lost. It may be out of
+// date, and name someone who has since been taken off the list.
+fn is_only_a_balance(summary: Str) -> Bool {
+  if single_spaced(summary) is "" | "all even" { return true }
+  summary.split(',').all(item => is_balance_item(unicode.words(item)))
+}
+
+fn is_balance_item(words: [Str]) -> Bool {
+  (name, points) = match words {
+    [_, .., "owes", points] => (words[..words.size - 2], points)
+    [_, .., "is", "due", points] => (words[..words.size - 3], points)
+    else => return false
+  }
+
+  is_usable_name(name.join(" ")) and points.parse_digits(10) is not none
+}
+
+const crowded_balance =
+  "each run rewrites the balance, so put anything else on a line of its own, or a remark after a #"
 
 fn add_roommates(edit roommates: Roommates, names: Str, line: Line) {
   for typed in names.split(',') {

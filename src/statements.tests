@@ -63,7 +63,17 @@ test "a line that may be a mistyped absence is never skipped" {
 
 test "an absence or a move that got joined to the balance isn't overwritten" {
   expect mistake_in("Balance: all even{each("Anna away", " Anna moves out")} 4.1.2027")
-    == "2: an absence or a move needs a line of its own"
+    == "2: {crowded_balance}"
+}
+
+test "a balance can be out of date, and name someone who is no longer listed" {
+  summary = each("", " all  even # hi", " Ute Marie owes 2000000, Anna is due 1")
+  expect mistake_in("Balance:{summary}") == "no mistake"
+}
+
+test "nothing else can share the balance's line" {
+  added = each("Anna owes Jörg Peter 3", ", Anna owes Jörg Peter 3", " Anna Away 4.1.2027", " cake")
+  expect mistake_in("Balance: Anna owes 3, Jörg Peter is due 3{added}") == "2: {crowded_balance}"
 }
 
 test "favors are read with their reasons, and the balance isn't one of them" {
