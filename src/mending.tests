@@ -133,3 +133,7 @@ test "a chain doesn't use a turn that a later direct swap needs" {
 test "a chain doesn't pass through a pinned turn" {
   expect mended("- | - / Anna | - / Ben! | - / Clara | -", needs_chain) == " / Ben / Ben / Clara"
 }
+
+test "a pin holds after a remark with a sad smiley in it" {
+  expect mended("- | - / Anna (sorry :( )! really | -", "Anna away 12.1.2027") == " / Anna"
+}
