@@ -31,8 +31,13 @@ fn typed_date(edit rng: Rng, offset: Int) -> Text {
   ])
 }
 
+// A smiley leaves a parenthesis with no partner.
+const remarks: List<Text> = [
+  "(for Ben)", "(thanks!)", "(oven (!) too)", "(#2: away)", "(a) or (b!)",
+  "(sorry :( )", "(oh no! :-(( )", "(thanks! :) )", "(a) or (b ;( )",
+]
+
 fn typed_cell(edit rng: Rng, content: Str, is_pinned: Bool, has_remark: Bool) -> Text {
-  remarks: List<Text> = ["(for Ben)", "(thanks!)", "(oven (!) too)", "(#2: away)", "(a) or (b!)"]
   remark = if has_remark { margin(edit rng) + one_of(edit rng, remarks) } else { "" }
   var forms: List<Text> = ["{content}{remark}"]
   if is_pinned {
@@ -42,7 +47,9 @@ fn typed_cell(edit rng: Rng, content: Str, is_pinned: Bool, has_remark: Bool) ->
       "{content} !!{remark}",
       "{content}{remark}!",
     ]
-    if has_remark { forms.push("{content}{remark}! (really)") }
+    if has_remark {
+      forms.append(["{content}{remark}! (really)", "{content}{remark} ! really"])
+    }
   }
 
   margin(edit rng) + one_of(edit rng, forms) + margin(edit rng)
