@@ -44,7 +44,7 @@ SPEC.md is a short brief. These are the readings that its owner may want to over
 - Deleting an absence doesn't undo its swaps or favors. Only open turns go back.
 - A newcomer only gets turns that are broken or open. Working turns aren't shared out again.
 - A `!` pins wherever it is in a cell, unless it's inside parentheses. One that ends the cell
-  always pins.
+  always pins. If a `(` is never closed, as in a sad smiley, any `!` after the first `)` pins.
 - A cell's remark stays in the cell when its name changes.
 - The file is refused if the `Balance:` line has anything before its `#` but a balance, since that
   would be overwritten. The balance can be out of date, and name someone who isn't listed.

@@ -57,6 +57,7 @@ fn has_pin(cell: Str) -> Bool {
   if rest.ends_with("!") { return true }
   while rest.cut_last('!') is (before, some(_)) {
     if before.count("(") <= before.count(")") { return true }
+    if before.contains(")") and cell.count("(") > cell.count(")") { return true }
     rest = before
   }
 

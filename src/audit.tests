@@ -19,6 +19,7 @@ test "a past week, a pinned turn and a remark can't change" {
     "| 18.1.2027 | Anna! |",
     "| 18.1.2027 | Anna (deal)! really |",
     "| 18.1.2027 | Anna (deal :( ! |",
+    "| 18.1.2027 | Anna (sorry :( )! really |",
     "| 18.1.2027 (party)! (loud) | Anna |",
     "| 18.1.2027 | - | ask Anna |",
   )

@@ -7,25 +7,35 @@ import ./syntax { listed_name, single_spaced }
 pub data Cell { content: Str, is_pinned: Bool, remark: Str? }
 
 // This is what the claims mean by a pin: a ! that isn't inside parentheses, or that ends the cell.
+// If a ( is never closed, as in a sad smiley, any ) may be the one that ends the remark.
 pub spec fn shows_pin(text: Str) -> Bool {
   cell = unicode.trim(text).bytes
   any at in 0..cell.size {
     cell[at] == '!'
-      and (at == cell.size - 1 or cell[..at].count_of('(') <= cell[..at].count_of(')'))
+      and (at == cell.size - 1
+        or not is_unclosed(cell[..at])
+        or (is_unclosed(cell) and cell[..at].has(')')))
   }
 }
+
+spec fn is_unclosed(text: [u8]) -> Bool { text.count_of('(') > text.count_of(')') }
 
 fn has_pin(text: Str) -> Bool {
   claim result == shows_pin(text)
 
   cell = unicode.trim(text).bytes
-  var depth = 0
+  has_stray = cell.count(byte => byte == '(') > cell.count(byte => byte == ')')
+  var depth = 0, may_have_ended = false
   for at, byte in cell {
     invariant depth == cell[..at].count_of('(') - cell[..at].count_of(')')
+    invariant may_have_ended == (has_stray and cell[..at].has(')'))
 
-    if byte == '!' and (depth <= 0 or at == cell.size - 1) { return true }
+    if byte == '!' and (depth <= 0 or may_have_ended or at == cell.size - 1) { return true }
     if byte == '(' { depth += 1 }
-    if byte == ')' { depth -= 1 }
+    if byte == ')' {
+      depth -= 1
+      may_have_ended = has_stray
+    }
   }
 
   false
