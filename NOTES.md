@@ -13,6 +13,18 @@ SPEC.md is a short brief. These are the readings that its owner may want to over
 - **What if a pinned turn's holder is away?** The pin wins, and the report points it out.
 - **What if someone moves out and in on the same day?** The file is refused, since the lines can be
   in any order, and it could mean a stay of one day or a stay with no break.
+- **Whose points is a past or pinned cell like `Ben ✓` or `Ben! done`?** Nobody's, since it could be
+  `Ben's mum` too. So someone who ticks off their turns that way seems to have done the least, and
+  gets the handovers. `Ben (done)` counts. The alternative is to go by the name that it begins with.
+- **May a row leave out its last cell, if that's `Remarks`?** Yes. So a lost bar, or a chore that's
+  added to the heading alone, can shift names to other chores without a warning, and an extra bar
+  can shift one into the remarks. The alternative is to refuse every short row.
+- **Does a deal in the `Remarks` column protect a turn?** No, so the turn can be swapped away. Only
+  a pin or a remark in its own cell does. The alternative is to spare every week with a remark.
+- **Is credit kept for a turn that's never done?** Yes, if the turn stays open, or if its holder swaps
+  it evenly for one that they then move out before. The alternative is to cancel the favor.
+- **Should a turn pass up its best swap so that a later one can have a swap too?** No. The later one
+  may be handed over, though other pairings would have mended both.
 
 ## Rules that must always hold
 1. Past weeks and pinned turns never change.

@@ -52,6 +52,7 @@ effort points, and a column named `Remarks` can hold any text without a `|`.
 | `OPEN, was Anna` | Nobody could do it. Each run tries again, starting with Anna |
 
 One day away frees you for the whole week. If you'll do the chore anyway, or have done it, pin it.
+Put any note in parentheses, as in `Ben! (done)`, or the turn won't count toward your points.
 [NOTES.md](NOTES.md) has the finer rules.
 
 ## What's proved and what's tested
@@ -60,14 +61,15 @@ One day away frees you for the whole week. If you'll do the chore anyway, or hav
 - Every other turn ends up with a roommate who lives here and isn't away on any remaining day of its
   week, or else it's open and there is no such roommate. A turn that's left open keeps its owner.
 - A turn that works only moves in a swap or a chain that mends a broken turn, and in which its owner
-  takes another. It stays put if it has a remark or its week has begun.
+  takes another. It stays put if its own cell has a remark or its week has begun.
 - The steps that the report is written from list each turn that went to a new person, once, with
   that person, and no other turn. Turns that are left open are reported apart from the steps.
 - A chain is only made when no swap is left, and a handover only when neither is left. That's among
   the turns that haven't moved yet, so other choices might have allowed more swaps.
 - The search for a turn's swap or chain finds one that no other beats, by the order in NOTES.md.
 - The search for who has done the least finds someone whom no free roommate beats on points per
-  week. The points are proved to be the table's. Counting the weeks is only tested.
+  week. The points are proved to be those of the turns in their name. Counting the weeks is only
+  tested, and so is that a run takes the answers of these two searches.
 - If every turn that could change either works, or is open with nobody to do it, none moves. Every
   run leaves the turns that way.
 - Each person's new favors come to the effort that they took on for others, less what others took on
@@ -87,8 +89,8 @@ stops with exit code 101 and leaves the file as it was.
   both readers get wrong, or someone who is wrongly taken to be gone.
 
 **Only tested:**
-- Reading lines, names, dates and today's date, and that a good file is accepted. Generated
-  households are typed in many ways, and have to read back as they were meant.
+- Reading lines, names, dates and today's date, that no turn is skipped, and that a good file is
+  accepted. Generated households are typed in many ways, and have to read back as they were meant.
 - That earlier turns choose first, how ties fall, that an open turn goes back to its owner first,
   and how a trade's difference in effort is split into favors.
 - The wording of the report and the balance line, that remarks and layout survive, and that a second
@@ -96,4 +98,5 @@ stops with exit code 101 and leaves the file as it was.
   edited and mended over several weeks.
 - That a crash, a full disk or a second run at the same time leaves a whole file.
 
-Ten years of turns take under a second.
+Ten years of turns take under a second with ordinary trips. If hundreds of those turns have no
+direct swap, the search for chains can take 15 seconds.
