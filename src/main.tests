@@ -23,6 +23,16 @@ fn with_plan(text: Str, scene: fn()) {
   scenarios.run(main, autostart: false, files: [("plan", text.bytes)], scene)
 }
 
+fn success(lines: [Text]) -> CommandResult { CommandResult { stdout: "{lines.join("\n")}\n" } }
+
+fn check_refused(text: Str, message: Str) {
+  with_plan(text, () => {
+    stderr = "mend-chores: plan:{message}\n"
+    expect run_command(command) == CommandResult { exit_code: 2, stderr }
+    expect read_file("plan") == text
+  })
+}
+
 test "the file is mended in place, once" with scenarios {
   with_plan(before, () => {
     expect run_command(command) == CommandResult { stdout: "{change}Saved.\n" }
@@ -61,12 +71,7 @@ test "a pinned turn that doesn't work is pointed out" with scenarios {
 }
 
 test "a file that can't be understood is left alone" with scenarios {
-  text = before + "Benn away 11.1.2027\n"
-  with_plan(text, () => {
-    stderr = "mend-chores: plan:9: 'Benn' isn't listed after 'Roommates:'\n"
-    expect run_command(command) == CommandResult { exit_code: 2, stderr }
-    expect read_file("plan") == text
-  })
+  check_refused(before + "Benn away 11.1.2027\n", "9: 'Benn' isn't listed after 'Roommates:'")
 }
 
 test "a missing file, or one in another encoding, is refused" with scenarios {
@@ -132,4 +137,73 @@ test "a row, a favor or a remark on the balance line isn't erased" with scenario
     expect read_file("plan") == text
     expect outcome.exit_code == 2 and outcome.stderr.starts_with("mend-chores: plan:9: ")
   })
+}
+
+test "a past turn that's ticked off still counts" with scenarios {
+  text = """
+    Roommates: Anna, Ben, Clara
+    Anna away 2027-01-25 to 2027-02-07
+    | Week | Kitchen (3) | Trash (1) |
+    | 2027-01-04 | Ben ✓ | Clara |
+    | 2027-01-11 | Ben done | Clara |
+    | 2027-01-18 | Ben ✓ | Anna |
+    | 2027-01-25 | Anna | - |
+
+    """
+  with_plan(text, () => {
+    expect run_command("plan --today 2027-01-25") == success([
+      "Handed over: Kitchen, week of 2027-01-25: Anna -> Clara",
+      "Favor: Anna owes Clara 3",
+      "Balance: Anna owes 3, Clara is due 3",
+      "Saved.",
+    ])
+    expect read_file("plan") is some(mended)
+      and mended.starts_with(text.replace("| Anna | - |", "| Clara | - |"))
+  })
+}
+
+test "a past turn counts for the longest whole name that it begins with" with scenarios {
+  text = """
+    Roommates: Anna, Mei Lin, Mei, Ben
+    Anna away 2027-01-18 to 2027-01-31
+    | Week | Kitchen (3) | Bathroom (4) | Trash (1) |
+    | 2027-01-04 | mei lin✓ | Ben's mum | Mei + Ben |
+    | 2027-01-11 | Benno | Ben-Luca | - |
+    | 2027-01-18 | Anna | - | - |
+    | 2027-01-25 | - | Anna | - |
+
+    """
+  with_plan(text, () => {
+    expect run_command("plan --today 2027-01-18") == success([
+      "Handed over: Kitchen, week of 2027-01-18: Anna -> Ben",
+      "Handed over: Bathroom, week of 2027-01-25: Anna -> Mei",
+      "Favor: Anna owes Ben 3",
+      "Favor: Anna owes Mei 4",
+      "Balance: Anna owes 7, Ben is due 3, Mei is due 4",
+      "Saved.",
+    ])
+  })
+}
+
+test "a pinned turn that's ticked off is reported as its roommate's" with scenarios {
+  text = """
+    Roommates: Anna, Ben, Clara
+    Anna away 2027-01-09 to 2027-01-10
+    | Week | Kitchen (3) | Bathroom (4) | Trash (1) |
+    | 2027-01-04 | Ben! done | Anna ✓! | Clara's dad! |
+
+    """
+  with_plan(text, () => {
+    expect run_command(command) == success([
+      "Pinned: Bathroom, week of 2027-01-04: Anna keeps it, but isn't home for the whole week",
+      "Pinned: Trash, week of 2027-01-04: 'Clara's dad' keeps it, but isn't a roommate",
+      "Nothing to change.",
+    ])
+    expect read_file("plan") == text
+  })
+}
+
+test "a tick is refused in a turn that could still change" with scenarios {
+  text = "Roommates: Anna, Ben\n| Week | Kitchen (3) |\n| 2027-01-04 | Ben ✓ |\n"
+  check_refused(text, "3: 'Ben ✓' isn't listed after 'Roommates:'")
 }
