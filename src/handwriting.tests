@@ -17,8 +17,10 @@ fn margin(edit rng: Rng) -> Text {
   if rng.chance(0.3) { "" } else { gap(edit rng) }
 }
 
-fn typed_name(edit rng: Rng, who: Int) -> Text {
-  name = names[who].replace(" ", gap(edit rng))
+fn typed_name(edit rng: Rng, who: Int) -> Text { respelled(edit rng, names[who]) }
+
+fn respelled(edit rng: Rng, listed: Str) -> Text {
+  name = listed.replace(" ", gap(edit rng))
   one_of(edit rng, [name, unicode.upper(name), unicode.lower(name), name.replace("ö", "o\u{308}")])
 }
 
@@ -55,18 +57,38 @@ fn typed_cell(edit rng: Rng, content: Str, is_pinned: Bool, has_remark: Bool) ->
   margin(edit rng) + one_of(edit rng, forms) + margin(edit rng)
 }
 
-fn typed_holder(edit rng: Rng, cell: Cell) -> Text {
+// What may follow the name in a past or pinned cell.
+const notes: List<Text> = [
+  "",
+  "",
+  "✓",
+  " ✓",
+  "✔\u{fe0f}",
+  " done",
+  ", did it twice",
+  " + Clara",
+  " - 3rd go",
+  "/anna",
+  ".",
+]
+
+fn typed_holder(edit rng: Rng, cell: Cell, is_fixed: Bool) -> Text {
   open = one_of(edit rng, ["OPEN", "open"])
   who = cell.owner else return if cell.is_open { open } else { one_of(edit rng, ["-", ""]) }
   name = typed_name(edit rng, who)
-  if cell.is_open { "{open},{margin(edit rng)}was {name}" } else { name }
+  if cell.is_open { return "{open},{margin(edit rng)}was {name}" }
+  if not is_fixed { return name }
+  pin = if cell.is_pinned and rng.chance(0.3) { "!" } else { "" }
+  name + pin + one_of(edit rng, notes)
 }
 
 fn typed_row(edit rng: Rng, house: Household, week: Int) -> Text {
   day = typed_date(edit rng, 7 * week)
   var cells: List<Text> = [typed_cell(edit rng, day, house.pinned_weeks[week], rng.chance(0.2))]
-  for cell in house.cells[3 * week..3 * week + 3] {
-    cells.push(typed_cell(edit rng, typed_holder(edit rng, cell), cell.is_pinned, cell.has_remark))
+  for at in 3 * week..3 * week + 3 {
+    cell = house.cells[at]
+    holder = typed_holder(edit rng, cell, house.is_past(at) or house.is_pinned(at))
+    cells.push(typed_cell(edit rng, holder, cell.is_pinned, cell.has_remark))
   }
 
   ending = one_of(edit rng, ["|", "| |", "| Ben away! # (no", "| Anna! |"])
@@ -157,4 +179,44 @@ test "how a file is typed makes no difference to how it's mended" (seed: u64) {
   expect revised.report == expected.report[..expected.report.size - 1] + [model.balance_line(debts)]
   check_reading(revised.text, expected.house)
   expect not revise(revised.text, monday + house.today).is_changed
+}
+
+// Several of these begin with another.
+const similar_names: List<Text> = ["Mei", "Mei Lin", "Mei-Lin", "Meike", "Jo", "Jörg", "Jörg Peter"]
+
+// Each of these makes a different word of a name. The last three are an accent that's typed apart,
+// a vowel sign and an Arabic digit.
+const word_endings: List<Text> = ["x", "É", "2", "\u{301}", "\u{93e}", "\u{663}"]
+
+fn listing(edit rng: Rng) -> Text {
+  var listed = copy similar_names
+  rng.shuffle(edit listed)
+  "Roommates: {listed.join(", ")}\n"
+}
+
+fn fixed_holder(edit rng: Rng, content: Str) -> Holder {
+  row = one_of(edit rng, [
+    "| 4.1.2027 | {content} |",
+    "| 11.1.2027! | {content} |",
+    "| 11.1.2027 | {typed_cell(edit rng, content, true, rng.chance(0.3))} |",
+  ])
+  sheet.read("{listing(edit rng)}| Week | Bath (4) |\n{row}", monday + 7).calendar.turns[0].holder
+}
+
+test "a past or pinned turn counts for the whole name that it begins with" (seed: u64) {
+  var rng = random.new(seed)
+  for name in similar_names {
+    content = respelled(edit rng, name) + one_of(edit rng, notes)
+    expect fixed_holder(edit rng, content) == :person(name)
+  }
+}
+
+test "a past or pinned turn that only resembles a name is nobody's" (seed: u64) {
+  var rng = random.new(seed)
+  for ending in word_endings + ["-Luca", "\u{2011}Luca", "'s mum", "’s mum"] {
+    name = respelled(edit rng, one_of(edit rng, ["Mei", "Mei-Lin", "Jo", "Jörg"]))
+    for content in [name + ending, "not {name}"] {
+      expect fixed_holder(edit rng, content) == :person(content)
+    }
+  }
 }
