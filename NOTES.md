@@ -13,9 +13,6 @@ SPEC.md is a short brief. These are the readings that its owner may want to over
 - **What if a pinned turn's holder is away?** The pin wins, and the report points it out.
 - **What if someone moves out and in on the same day?** The file is refused, since the lines can be
   in any order, and it could mean a stay of one day or a stay with no break.
-- **Whose points is a past or pinned cell like `Ben ✓` or `Ben! done`?** Nobody's, since it could be
-  `Ben's mum` too. So someone who ticks off their turns that way seems to have done the least, and
-  gets the handovers. `Ben (done)` counts. The alternative is to go by the name that it begins with.
 - **May a row leave out its last cell, if that's `Remarks`?** Yes. So a lost bar, or a chore that's
   added to the heading alone, can shift names to other chores without a warning, and an extra bar
   can shift one into the remarks. The alternative is to refuse every short row.
@@ -37,6 +34,8 @@ SPEC.md is a short brief. These are the readings that its owner may want to over
 7. A turn that works only moves in a swap or a chain that mends a broken one. Swaps come before
    chains, and chains before handovers. The report lists just the turns that changed hands.
 8. The new favors match the effort that changed hands.
+9. A past or pinned turn counts the same with or without a tick or a note after the name, and its
+   cell never changes.
 
 ## Other rules
 - A week is past once its seventh day is over. In the current week, only today and later days count.
@@ -64,5 +63,7 @@ SPEC.md is a short brief. These are the readings that its owner may want to over
 - Names ignore case. A name can't contain `| ! ( ) : , #`, a byte-order mark, or the words away,
   moves, owes, open or -.
 - A past or pinned cell can hold any text. Elsewhere, a name that isn't listed is a mistake.
+- Next to a name, letters and digits of any script count, and an accent is part of its letter. The
+  apostrophes are `'` and `’`. A typeset hyphen is a hyphen, but a dash (`–`) isn't.
 - Weeks can start on any weekday, but can't overlap. A new heading row can change the chores.
 - A chore or a favor is worth from 0 to 1,000,000 points.

@@ -52,7 +52,14 @@ effort points, and a column named `Remarks` can hold any text without a `|`.
 | `OPEN, was Anna` | Nobody could do it. Each run tries again, starting with Anna |
 
 One day away frees you for the whole week. If you'll do the chore anyway, or have done it, pin it.
-Put any note in parentheses, as in `Ben! (done)`, or the turn won't count toward your points.
+
+You can tick off a past or pinned turn. Its cell counts for the roommate whose name it begins with,
+in any case, unless a letter, a digit, a hyphen or an apostrophe comes straight after the name. If
+several names fit, the longest wins. So `Ben✓` and `Ben! done` are Ben's, and `Benno`, `Ben's mum`
+and `✓ Ben` are nobody's. The rest of the cell isn't understood, so `Ben + Clara` and even
+`Ben forgot` give Ben all the points. In any other cell `Ben ✓` is refused, so to tick off this
+week's turn, pin it too.
+
 [NOTES.md](NOTES.md) has the finer rules.
 
 ## What's proved and what's tested

@@ -5,7 +5,7 @@ import ./cells
 import ./ledger { Favor }
 import ./roommates { Day, Roommates, date_of }
 import ./statements { BalancePlace, Statements }
-import ./syntax { Line, Mistake }
+import ./syntax { Line, Mistake, leading_name }
 
 // Where a turn is written: the index of its line, and of its cell among the parts between bars.
 pub data Place { line: Size, part: Size, heading_width: Int }
@@ -132,11 +132,13 @@ fn read_row(line: Line, texts: [Str], columns: [Column], roommates: Roommates, t
     cell = cells.parse(texts[at + 1])
     holder = cell.holder(roommates) else continue
     is_pinned = cell.is_pinned or week_cell.is_pinned
-    turn = Turn { week, chore, effort, holder, is_pinned, has_remark: cell.remark is not none }
-
-    // A mistyped name mustn't cost someone their turn.
-    if not turn.is_fixed(today) and holder.owner() is some(name) and not roommates.has(name) {
-      fail line.unknown_name(name)
+    var turn = Turn { week, chore, effort, holder, is_pinned, has_remark: cell.remark is not none }
+    if holder.owner() is some(typed) and not roommates.has(typed) {
+      // A mistyped name mustn't cost someone their turn, and mending a cell would erase a tick.
+      if not turn.is_fixed(today) { fail line.unknown_name(typed) }
+      if holder is :person(_) and leading_name(roommates, typed) is some(name) {
+        turn.holder = :person(name)
+      }
     }
 
     turns.push((turn, Place { line: line.number - 1, part: at + 2, heading_width }))

@@ -47,15 +47,37 @@ pub fn Line.read_points(self, text: Str) -> Points {
 
 pub fn single_spaced(text: Str) -> Text { unicode.words(text).join(" ") }
 
+fn key_of(typed: Str) -> Text { unicode.name_key(single_spaced(typed)) }
+
 // Returns a roommate's name as it's listed, however it was capitalized or spaced here.
 pub fn listed_name(roommates: Roommates, typed: Str) -> Text? {
-  key = unicode.name_key(single_spaced(typed))
+  key = key_of(typed)
   for name, _ in roommates {
     if unicode.name_key(name) == key { return name }
   }
 
   none
 }
+
+// Returns the longest listed name that the text begins with, as in `Ben ✓` but not in `Ben's mum`.
+pub fn leading_name(roommates: Roommates, typed: Str) -> Text? {
+  key = key_of(typed)
+  fitting = roommates.keys().filter(name => {
+    rest = key.strip_prefix(unicode.name_key(name)) else return false
+    not (rest.chars.first() is some(next) and (is_in_word(next) or joins_words(next)))
+  })
+
+  fitting.max_by(name => unicode.name_key(name).size)
+}
+
+// An accent or a vowel sign is part of its letter. The invisible mark that ends an emoji isn't.
+fn is_in_word(c: Char) -> Bool {
+  is_mark = unicode.category(c) is :nonspacing_mark | :spacing_mark
+  unicode.is_letter(c) or unicode.is_digit(c) or (is_mark and not unicode.is_default_ignorable(c))
+}
+
+// Hyphens and apostrophes, as they're typed and as they're typeset.
+fn joins_words(c: Char) -> Bool { c is '-' | '\u{2010}' | '\u{2011}' | '\'' | '’' }
 
 pub fn Line.unknown_name(self, typed: Str) -> Mistake {
   @mistake("'{typed}' isn't listed after 'Roommates:'")
