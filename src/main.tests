@@ -207,3 +207,26 @@ test "a tick is refused in a turn that could still change" with scenarios {
   text = "Roommates: Anna, Ben\n| Week | Kitchen (3) |\n| 2027-01-04 | Ben ✓ |\n"
   check_refused(text, "3: 'Ben ✓' isn't listed after 'Roommates:'")
 }
+
+test "a row that has lost a bar is refused" with scenarios {
+  text = """
+    Roommates: Anna, Ben, Clara
+    Anna away 2027-01-11
+    | Week | Kitchen (3) | Bathroom (4) | Remarks |
+    | 2027-01-11 | Ben (early) Anna | |
+    | 2027-01-18 | Ben | Clara | |
+
+    """
+  check_refused(text, "4: expected 4 cells as in the heading, but found 3")
+}
+
+test "even a past row needs its Remarks cell, but no row needs its closing bar" with scenarios {
+  text = """
+    Roommates: Anna, Ben, Clara
+    | Week | Kitchen (3) | Bathroom (4) | Remarks |
+    | 2027-01-11 | Ben | Anna | landlord
+    | 2026-12-21 | Ben | Clara |
+
+    """
+  check_refused(text, "4: expected 4 cells as in the heading, but found 3")
+}
