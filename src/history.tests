@@ -4,6 +4,7 @@ import random { Rng }
 import ./household { Household, cell_count, monday, names, week_count }
 import ./model
 import ./revision { revise }
+import ./syntax { Mistake }
 
 fn check_run(house: Household) -> model.Run {
   text = house.written()
@@ -115,5 +116,45 @@ test "whatever is added to the end of a line is kept, or else the file is refuse
     edited[at].add(["", " ", ", "][rng.below(3)] + added)
     revised = revise(edited.join("\n"), monday + house.today) catch _ { continue }
     expect revised.text.contains(added)
+  }
+}
+
+fn check_miscounted(lines: [Text], today: Int, row_at: Int, expected: Int, found: Int) {
+  expect revise(lines.join("\n"), monday + today) fails Mistake {
+    line_number: row_at + 1,
+    message: "expected {expected} cells as in the heading, but found {found}",
+  }
+}
+
+test "a row with a bar too few or too many is refused, wherever the bar is" (seed: u64) {
+  var rng = random.new(seed)
+  house = household.draw(edit rng)
+  lines = house.written().lines().map(line => copy line)
+  for at, row in lines {
+    if not row.starts_with("| 2027") { continue }
+    cells = row.trim_chars(ascii_set("|")).split('|').list()
+    bar = rng.between(1, cells.size - 1)
+    before = cells[..bar].join("|")
+    after = cells[bar..].join("|")
+    closing = if rng.chance(0.5) { "|" } else { "" }
+    var edited = copy lines
+    edited[at] = "|{before}{after}{closing}"
+    check_miscounted(edited, house.today, at, cells.size, cells.size - 1)
+    edited[at] = "|{before}| |{after}{closing}"
+    check_miscounted(edited, house.today, at, cells.size, cells.size + 1)
+  }
+}
+
+test "a column that's added to the heading alone, or taken from it, is refused" (seed: u64) {
+  var rng = random.new(seed)
+  house = household.draw(edit rng)
+  var lines = house.written().lines().map(line => copy line)
+  at = lines.find_where(line => line.starts_with("| Week")) else panic("it has a heading")
+  cells = lines[at].trim_chars(ascii_set("|")).split('|').map(cell => copy cell)
+  for column in 1..cells.size {
+    lines[at] = "|{cells[..column].join("|")}| Windows (2) |{cells[column..].join("|")}|"
+    check_miscounted(lines, house.today, at + 1, cells.size + 1, cells.size)
+    lines[at] = "|{(cells[..column] + cells[column + 1..]).join("|")}|"
+    check_miscounted(lines, house.today, at + 1, cells.size - 1, cells.size)
   }
 }

@@ -118,6 +118,9 @@ fn read_heading(line: Line, texts: [Str]) -> List<Column> {
 fn read_row(line: Line, texts: [Str], columns: [Column], roommates: Roommates, today: Day) -> Row {
   claim if succeeds { keeps_pins(result.turns, texts) }
 
+  // Each column has one cell, and no cell is left over.
+  claim if succeeds { texts.size - 1 == columns.size }
+
   // A lost or extra bar would shift the names to other chores.
   lacks_only_remarks = texts.size == columns.size and columns.last() == :remarks
   if texts.size != columns.size + 1 and not lacks_only_remarks {
