@@ -13,9 +13,6 @@ SPEC.md is a short brief. These are the readings that its owner may want to over
 - **What if a pinned turn's holder is away?** The pin wins, and the report points it out.
 - **What if someone moves out and in on the same day?** The file is refused, since the lines can be
   in any order, and it could mean a stay of one day or a stay with no break.
-- **May a row leave out its last cell, if that's `Remarks`?** Yes. So a lost bar, or a chore that's
-  added to the heading alone, can shift names to other chores without a warning, and an extra bar
-  can shift one into the remarks. The alternative is to refuse every short row.
 - **Does a deal in the `Remarks` column protect a turn?** No, so the turn can be swapped away. Only
   a pin or a remark in its own cell does. The alternative is to spare every week with a remark.
 - **Is credit kept for a turn that's never done?** Yes, if the turn stays open, or if its holder swaps
@@ -36,6 +33,7 @@ SPEC.md is a short brief. These are the readings that its owner may want to over
 8. The new favors match the effort that changed hands.
 9. A past or pinned turn counts the same with or without a tick or a note after the name, and its
    cell never changes.
+10. A file in which a row's cells don't match its heading is never changed.
 
 ## Other rules
 - A week is past once its seventh day is over. In the current week, only today and later days count.
@@ -66,4 +64,5 @@ SPEC.md is a short brief. These are the readings that its owner may want to over
 - Next to a name, letters and digits of any script count, and an accent is part of its letter. The
   apostrophes are `'` and `’`. A typeset hyphen is a hyphen, but a dash (`–`) isn't.
 - Weeks can start on any weekday, but can't overlap. A new heading row can change the chores.
+- A ruled line such as `|---|---|` isn't a row, so its bars aren't counted.
 - A chore or a favor is worth from 0 to 1,000,000 points.

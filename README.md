@@ -37,7 +37,9 @@ which gives its number and changes nothing.
 | `# anything` | A remark, which can also follow any of the lines above |
 
 Each row of the table begins with `|` and the first day of its week. The heading gives each chore's
-effort points, and a column named `Remarks` can hold any text without a `|`.
+effort points, and a column named `Remarks` can hold any text without a `|`. Each row needs as many
+cells as its heading, even if its remarks are empty or its week is past. Its closing `|` is optional,
+unless the last cell is empty.
 
     | Week        | Kitchen (3)     | Bathroom (4) | Remarks  |
     | 2027-01-18! | Anna            | Emil         | landlord |
@@ -84,9 +86,10 @@ week's turn, pin it too.
 - Each new favor is for a turn that went from its debtor to its creditor, and is at most its effort.
 - Each person's balance is what they're due less what they owe, and the balances sum to zero.
 
-**Proved of the reader,** when it accepts a file: once a row is split into cells, a turn is pinned
-just when its own cell or its week's cell shows a pin. Once someone's moving dates are read, each
-tenancy runs from a move in to the next move out, and no move is left out.
+**Proved of the reader,** when it accepts a file: once a row is split into cells and matched with
+its heading, it has one cell for each column, and a turn is pinned just when its own cell or its
+week's cell shows a pin. Once someone's moving dates are read, each tenancy runs from a move in to
+the next move out, and no move is left out.
 
 **Checked on every run,** before saving. If either check fails, that's a bug in the program, which
 stops with exit code 101 and leaves the file as it was.

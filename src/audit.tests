@@ -15,19 +15,19 @@ fn to_ben(row: Str, dates: Str = "") -> Objection? {
 
 test "a past week, a pinned turn and a remark can't change" {
   row = each(
-    "| 6.1.2027 | Anna |",
-    "| 18.1.2027 | Anna! |",
-    "| 18.1.2027 | Anna (deal)! really |",
-    "| 18.1.2027 | Anna (deal :( ! |",
-    "| 18.1.2027 | Anna (sorry :( )! really |",
-    "| 18.1.2027 (party)! (loud) | Anna |",
+    "| 6.1.2027 | Anna | |",
+    "| 18.1.2027 | Anna! | |",
+    "| 18.1.2027 | Anna (deal)! really | |",
+    "| 18.1.2027 | Anna (deal :( ! | |",
+    "| 18.1.2027 | Anna (sorry :( )! really | |",
+    "| 18.1.2027 (party)! (loud) | Anna | |",
     "| 18.1.2027 | - | ask Anna |",
   )
   expect to_ben(row) == :changed_fixed_cell
 }
 
 test "any other turn can change" {
-  expect to_ben(each("| 7.1.2027 | Anna |", "| 2027-01-18 (party!) | Anna (thanks!) | hi! |"))
+  expect to_ben(each("| 7.1.2027 | Anna | |", "| 2027-01-18 (party!) | Anna (thanks!) | hi! |"))
     is none
 }
 
@@ -39,7 +39,7 @@ test "a turn can't go to someone who is gone, or stay with them" {
     "Ben moves in 19.1.2027",
     "Ben moves in 21.1.2027\nBen moves out 19.1.2027",
   )
-  expect to_ben(each("| 18.1.2027 | Anna |", "| 18.1.2027 | BEN (deal) |"), dates)
+  expect to_ben(each("| 18.1.2027 | Anna | |", "| 18.1.2027 | BEN (deal) | |"), dates)
     == :holder_is_gone
 }
 
@@ -53,11 +53,11 @@ test "a turn can go to someone who is only gone on other days" {
     "Ben moves in 19.1.2027\nBen moves out 18.1.2027",
     "# Ben away 14.1.2027",
   )
-  expect to_ben("| 11.1.2027 | Anna |", dates) is none
+  expect to_ben("| 11.1.2027 | Anna | |", dates) is none
 }
 
 test "a pinned turn, a past one or a remark can name someone who is gone" {
-  row = each("| 18.1.2027 | Ben! |", "| 4.1.2027 | Ben |", "| 18.1.2027 | - | Ben |")
+  row = each("| 18.1.2027 | Ben! | |", "| 4.1.2027 | Ben | |", "| 18.1.2027 | - | Ben |")
   expect objection(row, row, "Ben moves out 1.1.2027") is none
 }
 

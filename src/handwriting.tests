@@ -91,7 +91,7 @@ fn typed_row(edit rng: Rng, house: Household, week: Int) -> Text {
     cells.push(typed_cell(edit rng, holder, cell.is_pinned, cell.has_remark))
   }
 
-  ending = one_of(edit rng, ["|", "| |", "| Ben away! # (no", "| Anna! |"])
+  ending = one_of(edit rng, ["||", "| |", "| Ben away! # (no", "| Anna! |"])
   "{margin(edit rng)}|{cells.join("|")}{ending}"
 }
 

@@ -9,16 +9,21 @@ fn patched(row: Str, holder: Holder) -> Text {
 test "a new name keeps the bars in line" {
   expect patched("| 4.1.2027 | Anna        | hi |\n", :person("Jörg"))
     == "| 4.1.2027 | Jörg        | hi |\n"
-  expect patched("  |4.1.2027|Anna", :person("Jörg")) == "  |4.1.2027|Jörg"
+  expect patched("  |4.1.2027|Anna|hi", :person("Jörg")) == "  |4.1.2027|Jörg|hi"
+}
+
+test "a row with no closing bar isn't given one" {
+  text = "Roommates: Anna, Jörg\n| Week | Bath (2) |\n  |4.1.2027|Anna"
+  expect patch(text, sheet.read(text, 0), [:person("Jörg")]) == text.replace("|Anna", "|Jörg")
 }
 
 test "a table that's lined up with tabs keeps them" {
-  expect patched("|\t4.1.2027\t|\tAnna\t\t|", :person("Jörg")) == "|\t4.1.2027\t|\tJörg\t\t|"
+  expect patched("|\t4.1.2027\t|\tAnna\t\t||", :person("Jörg")) == "|\t4.1.2027\t|\tJörg\t\t||"
 }
 
 test "a remark in the cell is kept" {
-  expect patched("| 4.1.2027 | Anna (oven (!) too) |", :person("Jörg"))
-    == "| 4.1.2027 | Jörg (oven (!) too) |"
+  expect patched("| 4.1.2027 | Anna (oven (!) too) | |", :person("Jörg"))
+    == "| 4.1.2027 | Jörg (oven (!) too) | |"
 }
 
 test "an open turn makes room for its mark, and gives it back" {
@@ -29,7 +34,7 @@ test "an open turn makes room for its mark, and gives it back" {
 }
 
 test "a cell that doesn't change isn't tidied" {
-  expect patched("| 4.1.2027 |anna  (x) |", :person("Anna")) == "| 4.1.2027 |anna  (x) |"
+  expect patched("| 4.1.2027 |anna  (x) | |", :person("Anna")) == "| 4.1.2027 |anna  (x) | |"
 }
 
 test "a byte-order mark and Windows line endings are kept" {

@@ -122,8 +122,7 @@ fn read_row(line: Line, texts: [Str], columns: [Column], roommates: Roommates, t
   claim if succeeds { texts.size - 1 == columns.size }
 
   // A lost or extra bar would shift the names to other chores.
-  lacks_only_remarks = texts.size == columns.size and columns.last() == :remarks
-  if texts.size != columns.size + 1 and not lacks_only_remarks {
+  if texts.size != columns.size + 1 {
     fail line.mistake("expected {columns.size + 1} cells as in the heading, but found {texts.size}")
   }
 

@@ -16,17 +16,18 @@ test "a row has a turn for each cell with a name" {
 }
 
 test "a ! after the date pins the whole week" {
-  turns = with_rows("| 1970-01-12! | Anna | Ben\n| 1970-01-19 | Anna! | Ben |").calendar.turns
+  turns =
+    with_rows("| 1970-01-12! | Anna | Ben | hi\n| 1970-01-19 | Anna! | Ben | |").calendar.turns
   expect turns.map(turn => turn.is_pinned) == [true, true, true, false]
 }
 
 test "a week's pin can stand between two remarks" {
-  turns = with_rows("| 1970-01-12 (party)! (landlord) | Anna | Ben |").calendar.turns
+  turns = with_rows("| 1970-01-12 (party)! (landlord) | Anna | Ben | |").calendar.turns
   expect turns.map(turn => turn.is_pinned) == [true, true]
 }
 
 test "rows can be in any order, and under several headings" {
-  sheet = with_rows("| 1970-01-26 | Anna | |\n\n| Week | Windows (5) |\n| 1970-01-12 | Ben |")
+  sheet = with_rows("| 1970-01-26 | Anna | | |\n\n| Week | Windows (5) |\n| 1970-01-12 | Ben |")
   expect sheet.calendar.weeks == [11, 25]
   expect sheet.calendar.turns.map(turn => turn.chore) == ["Windows", "Kitchen"]
   expect sheet.places == [
@@ -36,8 +37,9 @@ test "rows can be in any order, and under several headings" {
 }
 
 test "only a past or pinned turn can name someone who isn't listed" {
-  expect with_rows("| 1970-01-05 | Ute | |\n| 1970-01-12 | everyone! | |").calendar.turns.size == 2
-  expect with_rows("| 1970-01-12 | {each("Ana", "OPEN, was Ana")} | |") fails Mistake {
+  sheet = with_rows("| 1970-01-05 | Ute | | |\n| 1970-01-12 | everyone! | | |")
+  expect sheet.calendar.turns.size == 2
+  expect with_rows("| 1970-01-12 | {each("Ana", "OPEN, was Ana")} | | |") fails Mistake {
     line_number: 3,
     message: "'Ana' isn't listed after 'Roommates:'",
   }
