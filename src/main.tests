@@ -230,3 +230,45 @@ test "even a past row needs its Remarks cell, but no row needs its closing bar" 
     """
   check_refused(text, "4: expected 4 cells as in the heading, but found 3")
 }
+
+test "a deal in the Remarks column isn't swapped away" with scenarios {
+  text = """
+    Roommates: Anna, Ben, Clara
+    Anna away 2027-01-11
+    | Week | Kitchen (3) | Remarks |
+    | 2027-01-11 | Anna | |
+    | 2027-01-18 | Ben | Ben swapped with Clara |
+    | 2027-01-25 | Clara | |
+
+    """
+  with_plan(text, () => {
+    expect run_command(command) == success([
+      "Swap:",
+      "  Kitchen, week of 2027-01-11: Anna -> Clara",
+      "  Kitchen, week of 2027-01-25: Clara -> Anna",
+      "Saved.",
+    ])
+  })
+}
+
+test "a remark only holds the working turns of those whom it names" with scenarios {
+  text = """
+    Roommates: Anna, Ben, Clara
+    Anna away 2027-01-11
+    | Week | Kitchen (3) | Trash (1) | Remarks |
+    | 2027-01-11 | Anna | - | Anna asked for this one |
+    | 2027-01-18 | Clara | - | clara's swap |
+    | 2027-01-25 | Clara | Ben | Benno visits, ask CLARA |
+
+    """
+  with_plan(text, () => {
+    expect run_command(command) == success([
+      "Swap:",
+      "  Kitchen, week of 2027-01-11: Anna -> Ben",
+      "  Trash, week of 2027-01-25: Ben -> Anna",
+      "Favor: Anna owes Ben 2",
+      "Balance: Anna owes 2, Ben is due 2",
+      "Saved.",
+    ])
+  })
+}
