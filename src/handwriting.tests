@@ -82,6 +82,28 @@ fn typed_holder(edit rng: Rng, cell: Cell, is_fixed: Bool) -> Text {
   name + pin + one_of(edit rng, notes)
 }
 
+// Each of these names whoever stands in place of the *.
+const mentions: List<Text> = [
+  "*",
+  "*!",
+  "* away! # (no",
+  "*'s swap",
+  "(for *)",
+  "ex-*-fan",
+  "✔\u{fe0f}*✓",
+  "*s, or rather *",
+]
+
+// These only have names inside other words, or in part.
+const near_misses: List<Text> = ["", "", "Benno visits", "Hanna", "2ben", "Claraß", "Jörg", "Peter"]
+
+fn typed_remarks(edit rng: Rng, named: [Text]) -> Text {
+  var items = named.map(name => one_of(edit rng, mentions).replace("*", respelled(edit rng, name)))
+  items.push(one_of(edit rng, near_misses))
+  rng.shuffle(edit items)
+  margin(edit rng) + items.join(", ") + margin(edit rng)
+}
+
 fn typed_row(edit rng: Rng, house: Household, week: Int) -> Text {
   day = typed_date(edit rng, 7 * week)
   var cells: List<Text> = [typed_cell(edit rng, day, house.pinned_weeks[week], rng.chance(0.2))]
@@ -91,8 +113,9 @@ fn typed_row(edit rng: Rng, house: Household, week: Int) -> Text {
     cells.push(typed_cell(edit rng, holder, cell.is_pinned, cell.has_remark))
   }
 
-  ending = one_of(edit rng, ["||", "| |", "| Ben away! # (no", "| Anna! |"])
-  "{margin(edit rng)}|{cells.join("|")}{ending}"
+  cells.push(typed_remarks(edit rng, house.named[week].map(who => copy names[who])))
+  closing = if cells[cells.size - 1].is_blank() or rng.chance(0.7) { "|" } else { "" }
+  "{margin(edit rng)}|{cells.join("|")}{closing}"
 }
 
 fn typed_statement(edit rng: Rng, who: Int, words: [Text]) -> Text {

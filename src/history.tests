@@ -35,7 +35,7 @@ test "the drawn households call for every kind of mend" {
 }
 
 // What roommates do to the file between two runs.
-type Edit = add_trip | cancel_trip | pin_turn | pin_week | move | retype_cell | pay_back
+type Edit = add_trip | cancel_trip | pin_turn | pin_week | move | retype_cell | remark | pay_back
 
 fn apply(edit house: Household, change: Edit, edit rng: Rng) {
   at = rng.below(cell_count)
@@ -46,6 +46,7 @@ fn apply(edit house: Household, change: Edit, edit rng: Rng) {
     :pin_week => house.pinned_weeks[at % week_count] = not house.pinned_weeks[at % week_count]
     :move => house.moves.push(house.draw_move(edit rng))
     :retype_cell => house.cells[at] = household.draw_cell(edit rng)
+    :remark => house.named[at / 3] = household.draw_named(edit rng)
     :pay_back => if house.debts.size > 0 { house.debts.remove(rng.below(house.debts.size)) }
   }
 }

@@ -27,12 +27,14 @@ pub data Move { who: Int, day: Int, is_in: Bool }
 // `at` is the cell that the favor is for, or none if someone added it by hand.
 pub data Debt { debtor: Int, creditor: Int, points: Int, at: Int? }
 
-// Each person's moves are in order of their days.
+// Each person's moves are in order of their days. `named` has, for each week, the people whom its
+// Remarks cell names.
 pub data Household {
   today: Int,
   efforts: List<Int>,
   cells: List<Cell>,
   pinned_weeks: List<Bool>,
+  named: List<List<Int>> = [],
   trips: List<Trip> = [],
   moves: List<Move> = [],
   debts: List<Debt> = [],
@@ -79,6 +81,15 @@ pub fn draw_cell(edit rng: Rng) -> Cell {
     is_pinned: rng.chance(0.08),
     has_remark: rng.chance(0.12),
   }
+}
+
+pub fn draw_named(edit rng: Rng) -> List<Int> {
+  var named = List<Int>()
+  for who in 0..names.size {
+    if rng.chance(0.2) { named.push(who) }
+  }
+
+  named
 }
 
 // Returns a move that undoes the person's last one.
@@ -135,6 +146,7 @@ pub fn draw(edit rng: Rng) -> Household {
   }
 
   for _ in 0..rng.below(7) { house.debts.push(house.draw_debt(edit rng)) }
+  for _ in 0..week_count { house.named.push(draw_named(edit rng)) }
   house
 }
 
@@ -171,7 +183,7 @@ pub fn Household.written(self) -> Text {
       text.add(padded(cell.holder_text() + pin + if cell.has_remark { " (deal!)" } else { "" }))
     }
 
-    text.add(" ask Anna! |\n")
+    text.add(" ask {@named[week].map(who => "{names[who]} or ").join("")}Benno! |\n")
   }
 
   if @has_favors_heading {

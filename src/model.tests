@@ -41,7 +41,8 @@ fn chores_that_week(house: Household, who: Int, at: Int) -> Int {
 fn Run.can_trade(self, at: Int) -> Bool {
   who = @house.cells[at].owner else return false
   if @moved.has(at) or @house.is_pinned(at) or not is_tenant(@house, who, at) { return false }
-  is_broken(@house, at) or (@house.today < first_day(at) and not @house.cells[at].has_remark)
+  is_agreed = @house.cells[at].has_remark or @house.named[at / 3].has(who)
+  is_broken(@house, at) or (@house.today < first_day(at) and not is_agreed)
 }
 
 // In a ring of cells, each goes to the owner of the next. This returns those that begin with

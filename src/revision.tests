@@ -5,7 +5,9 @@ import time
 type Who = Int where 0 <= it <= 3
 type Offset = Int where 0 <= it < 42  // Days from the start of the first of six weeks.
 type Length = Int where 0 <= it <= 16
-type Mark = Int where 0 <= it <= 7  // 1 is a pin, 2 is a remark, and the others are plain.
+
+// 1 is a pin, 2 is a remark, 3 names the owner in the row's remarks, and the others are plain.
+type Mark = Int where 0 <= it <= 7
 
 data Entry { who: Who, mark: Mark }
 data Trip { who: Who, start: Offset, length: Length }
@@ -49,10 +51,20 @@ fn Apartment.written(self, holders: [Text]) -> Text {
       text.add(" {(holders[at] + mark).pad_end(24)}|")
     }
 
-    text.add(" ask Anna! |\n")
+    text.add(" ask {@named_in(week).join(" or ")}! |\n")
   }
 
   text
+}
+
+fn Apartment.named_in(self, week: Int) -> List<Text> {
+  @entries[2 * week..2 * week + 2]
+    .filter(entry => entry.mark == 3)
+    .map(entry => copy names[entry.who])
+}
+
+fn Apartment.is_agreed(self, at: Int) -> Bool {
+  @entries[at].mark == 2 or @named_in(at / 2).has(names[@entries[at].who])
 }
 
 fn Apartment.owners(self) -> List<Text> { @entries.map(entry => copy names[entry.who]) }
@@ -112,7 +124,7 @@ test "every cell of the mended file keeps the rules" (apartment: Apartment) {
 fn check_cells(apartment: Apartment) {
   holders = holders_in(apartment.mended().text)
   for at, entry in apartment.entries {
-    if apartment.is_fixed(at) {
+    if apartment.is_fixed(at) or (apartment.is_agreed(at) and apartment.can_do(entry.who, at)) {
       expect holders[at] == names[entry.who]
     } else if [0, 1, 2, 3].any(who => apartment.can_do(who, at)) {
       expect names.find(holders[at]) is some(who) and apartment.can_do(who, at)
@@ -192,7 +204,8 @@ fn check_handovers(apartment: Apartment) {
   holders = holders_in(mended.text)
   var unused = List<Int>()
   for at in 2..12 {
-    if entries[at].mark is not 1 | 2 and holders[at] == names[entries[at].who] { unused.push(at) }
+    is_spare = entries[at].mark != 1 and not apartment.is_agreed(at)
+    if is_spare and holders[at] == names[entries[at].who] { unused.push(at) }
   }
 
   for at, entry in entries {
