@@ -13,8 +13,6 @@ SPEC.md is a short brief. These are the readings that its owner may want to over
 - **What if a pinned turn's holder is away?** The pin wins, and the report points it out.
 - **What if someone moves out and in on the same day?** The file is refused, since the lines can be
   in any order, and it could mean a stay of one day or a stay with no break.
-- **Does a deal in the `Remarks` column protect a turn?** No, so the turn can be swapped away. Only
-  a pin or a remark in its own cell does. The alternative is to spare every week with a remark.
 - **Is credit kept for a turn that's never done?** Yes, if the turn stays open, or if its holder swaps
   it evenly for one that they then move out before. The alternative is to cancel the favor.
 - **Should a turn pass up its best swap so that a later one can have a swap too?** No. The later one
@@ -34,6 +32,7 @@ SPEC.md is a short brief. These are the readings that its owner may want to over
 9. A past or pinned turn counts the same with or without a tick or a note after the name, and its
    cell never changes.
 10. A file in which a row's cells don't match its heading is never changed.
+11. A working turn whose holder is named in its row's remarks never moves.
 
 ## Other rules
 - A week is past once its seventh day is over. In the current week, only today and later days count.
@@ -54,6 +53,8 @@ SPEC.md is a short brief. These are the readings that its owner may want to over
 - A newcomer only gets turns that are broken or open. Working turns aren't shared out again.
 - A `!` pins wherever it is in a cell, unless it's inside parentheses. One that ends the cell
   always pins. If a `(` is never closed, as in a sad smiley, any `!` after the first `)` pins.
+- A remark that names `Mei Lin` names `Mei` too, if both are roommates. Names aren't looked for in the
+  week's own cell, or in the remark of another turn.
 - A cell's remark stays in the cell when its name changes.
 - The file is refused if the `Balance:` line has anything before its `#` but a balance, since that
   would be overwritten. The balance can be out of date, and name someone who isn't listed.

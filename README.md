@@ -62,6 +62,11 @@ and `✓ Ben` are nobody's. The rest of the cell isn't understood, so `Ben + Cla
 `Ben forgot` give Ben all the points. In any other cell `Ben ✓` is refused, so to tick off this
 week's turn, pin it too.
 
+A turn whose holder is named in its row's `Remarks` also stays put while it works, and the row's
+other turns are free to move. A name counts in any case, where no letter or digit touches it, so
+`ben's swap` names Ben and `Benno visits` doesn't. Only the name is looked for, whatever the remark
+means: `Ben's birthday` holds his turn too.
+
 [NOTES.md](NOTES.md) has the finer rules.
 
 ## What's proved and what's tested
@@ -70,7 +75,8 @@ week's turn, pin it too.
 - Every other turn ends up with a roommate who lives here and isn't away on any remaining day of its
   week, or else it's open and there is no such roommate. A turn that's left open keeps its owner.
 - A turn that works only moves in a swap or a chain that mends a broken turn, and in which its owner
-  takes another. It stays put if its own cell has a remark or its week has begun.
+  takes another. It stays put if its own cell has a remark, if its holder is among the names that
+  were found in its row's remarks, or if its week has begun. Finding those names is only tested.
 - The steps that the report is written from list each turn that went to a new person, once, with
   that person, and no other turn. Turns that are left open are reported apart from the steps.
 - A chain is only made when no swap is left, and a handover only when neither is left. That's among

@@ -24,6 +24,7 @@ pub data Turn {
   holder: Holder,
   is_pinned: Bool = false,
   has_remark: Bool = false,
+  named_in_row: List<Text> = [],  // Everyone whom its row's Remarks cells name, whoever holds it.
 }
 
 pub fn days_of(week: Day) -> Period { Period { first: week, last: week + 6 } }
@@ -32,6 +33,11 @@ pub fn is_past(week: Day, today: Day) -> Bool { days_of(week).last < today }
 
 // Whether the turn has to stay as it is, whatever has happened.
 pub fn Turn.is_fixed(self, today: Day) -> Bool { @is_pinned or is_past(@week, today) }
+
+// Whether the turn has a remark, or its holder is named in its row's. Either may be a private deal.
+pub fn Turn.is_agreed(self) -> Bool {
+  @has_remark or (@holder is :person(name) and @named_in_row.has(name))
+}
 
 pub fn Turn.label(self) -> Text { "{@chore}, week of {date_of(@week)}" }
 
@@ -75,9 +81,9 @@ pub fn Calendar.is_tenant(self, name: Str, week: Day) -> Bool {
   @roommates.get(name) is some(roommate) and roommate.is_tenant_during(days_of(week))
 }
 
-// A turn that works can still be moved to mend another. But not if it has a remark, which may be a
-// private deal, or if its week has begun, when the chore may be done already.
+// A turn that works can still be moved to mend another. But not if it's agreed, or if its week has
+// begun, when the chore may be done already.
 pub fn Calendar.may_move(self, turn: Turn, today: Day) -> Bool {
   if turn.is_fixed(today) { return false }
-  (not turn.has_remark and today < turn.week) or not @works(turn.holder, turn.week, today)
+  (not turn.is_agreed() and today < turn.week) or not @works(turn.holder, turn.week, today)
 }

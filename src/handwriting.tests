@@ -180,6 +180,7 @@ fn check_reading(text: Str, house: Household) {
       holder: holder_of(cell),
       is_pinned: house.is_pinned(at),
       has_remark: cell.has_remark,
+      named_in_row: house.named[at / 3].map(who => copy names[who]),
     })
   }
 
@@ -241,5 +242,18 @@ test "a past or pinned turn that only resembles a name is nobody's" (seed: u64) 
     for content in [name + ending, "not {name}"] {
       expect fixed_holder(edit rng, content) == :person(content)
     }
+  }
+}
+
+test "a remark names someone just when no letter or digit touches their name" (seed: u64) {
+  var rng = random.new(seed)
+  top = "{listing(edit rng)}| Week | Bath (4) | Remarks |\n| 11.1.2027 |"
+  for name in similar_names {
+    spelled = respelled(edit rng, name)
+    mention = one_of(edit rng, mentions).replace("*", spelled)
+    expect sheet.read("{top} {name} |{mention}|", monday).calendar.turns[0].is_agreed()
+    touching = one_of(edit rng, word_endings)
+    near_miss = "{spelled}{touching}, a{touching}{spelled}"
+    expect not sheet.read("{top} {name} |{near_miss}|", monday).calendar.turns[0].is_agreed()
   }
 }

@@ -5,7 +5,7 @@ import ./cells
 import ./ledger { Favor }
 import ./roommates { Day, Roommates, date_of }
 import ./statements { BalancePlace, Statements }
-import ./syntax { Line, Mistake, leading_name }
+import ./syntax { Line, Mistake, leading_name, names_in }
 
 // Where a turn is written: the index of its line, and of its cell among the parts between bars.
 pub data Place { line: Size, part: Size, heading_width: Int }
@@ -128,13 +128,15 @@ fn read_row(line: Line, texts: [Str], columns: [Column], roommates: Roommates, t
 
   week_cell = cells.parse(texts[0])
   week = line.read_day(week_cell.content)
+  named_in_row = named_in_remarks(texts[1..], columns, roommates)
   var turns = List<(Turn, Place)>()
   for at, column in columns {
     :chore(chore, effort, heading_width) = column else continue
     cell = cells.parse(texts[at + 1])
     holder = cell.holder(roommates) else continue
     is_pinned = cell.is_pinned or week_cell.is_pinned
-    var turn = Turn { week, chore, effort, holder, is_pinned, has_remark: cell.remark is not none }
+    has_remark = cell.remark is not none
+    var turn = Turn { week, chore, effort, holder, is_pinned, has_remark, named_in_row }
     if holder.owner() is some(typed) and not roommates.has(typed) {
       // A mistyped name mustn't cost someone their turn, and mending a cell would erase a tick.
       if not turn.is_fixed(today) { fail line.unknown_name(typed) }
@@ -147,6 +149,16 @@ fn read_row(line: Line, texts: [Str], columns: [Column], roommates: Roommates, t
   }
 
   Row { line_number: line.number, week, turns }
+}
+
+// `texts` has an item for each column. A heading can have any number of Remarks columns.
+fn named_in_remarks(texts: [Str], columns: [Column], roommates: Roommates) -> List<Text> {
+  var named = List<Text>()
+  for at, column in columns {
+    if column is :remarks { named.append(names_in(roommates, texts[at])) }
+  }
+
+  named
 }
 
 // Whether each turn is pinned just when its own cell or its week's cell shows a pin.

@@ -36,6 +36,16 @@ test "rows can be in any order, and under several headings" {
   ]
 }
 
+test "each Remarks cell of a row is searched for names, and no other cell is" {
+  text = """
+    Roommates: Anna, Ben, Mei Lin
+    | Week             | Remarks | Bath (4)       | Remarks | Remarks |
+    | 1970-01-19       | ask Ben | Anna           | or anna |         |
+    | 1970-01-26 (Ben) |         | Anna (for Ben) | Mei     | Lin     |
+    """
+  expect read(text, 11).calendar.turns.map(turn => turn.named_in_row) == [["Ben", "Anna"], []]
+}
+
 test "only a past or pinned turn can name someone who isn't listed" {
   sheet = with_rows("| 1970-01-05 | Ute | | |\n| 1970-01-12 | everyone! | | |")
   expect sheet.calendar.turns.size == 2

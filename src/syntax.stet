@@ -70,6 +70,25 @@ pub fn leading_name(roommates: Roommates, typed: Str) -> Text? {
   fitting.max_by(name => unicode.name_key(name).size)
 }
 
+// Returns the roommates whom a remark names, as in `ben's swap` but not in `Benno visits`.
+pub fn names_in(roommates: Roommates, remark: Str) -> List<Text> {
+  key = key_of(remark)
+  roommates.keys().filter(name => has_word(key, unicode.name_key(name)))
+}
+
+fn has_word(text: Str, word: Str) -> Bool {
+  var previous: Char = ' '
+  for (at, c) in unicode.char_indices(text) {
+    if text[at..].strip_prefix(word) is some(rest) and not is_in_word(previous) {
+      if not (rest.chars.first() is some(next) and is_in_word(next)) { return true }
+    }
+
+    previous = c
+  }
+
+  false
+}
+
 // An accent or a vowel sign is part of its letter. The invisible mark that ends an emoji isn't.
 fn is_in_word(c: Char) -> Bool {
   is_mark = unicode.category(c) is :nonspacing_mark | :spacing_mark
