@@ -1,22 +1,7 @@
 # Notes
 
 ## Open questions
-SPEC.md is a short brief. These are the readings that its owner may want to overrule.
-
-- **Does a short trip free the whole week?** Yes. The table doesn't say on which day a chore is
-  done, so one day away is enough. Someone who will do the chore anyway can pin it.
-- **Should someone swap for turns after they've moved out, or before they move in?** No, since
-  they would be cleaning for weeks in which they don't live here. Those turns skip the swaps and
-  chains, and are handed over with no favor owed. The week of the move is still theirs.
-- **Has a newcomer "done the least"?** Not by arriving late, or they'd get every spare turn for
-  months. Points are compared per week lived in the apartment.
-- **What if a pinned turn's holder is away?** The pin wins, and the report points it out.
-- **What if someone moves out and in on the same day?** The file is refused, since the lines can be
-  in any order, and it could mean a stay of one day or a stay with no break.
-- **Is credit kept for a turn that's never done?** Yes, if the turn stays open, or if its holder swaps
-  it evenly for one that they then move out before. The alternative is to cancel the favor.
-- **Should a turn pass up its best swap so that a later one can have a swap too?** No. The later one
-  may be handed over, though other pairings would have mended both.
+None.
 
 ## Rules that must always hold
 1. Past weeks and pinned turns never change.
@@ -36,18 +21,28 @@ SPEC.md is a short brief. These are the readings that its owner may want to over
 
 ## Other rules
 - A week is past once its seventh day is over. In the current week, only today and later days count.
+- One day away frees the whole week, since the table doesn't say on which day a chore is done.
+- If a pinned turn's holder is away, the pin wins, and the report points it out.
+- Turns from before someone moves in, or after they move out, skip the swaps and chains, and are
+  handed over with no favor owed. The week of the move is still theirs.
+- The file is refused if someone moves out and in on the same day, since that could mean a stay of
+  one day or a stay with no break.
 - A working turn in the current week isn't used for a swap, since it may be done already.
 - All direct swaps are made before any chain, and all chains before any handover. Earlier turns
-  choose first, and no turn moves twice in a run.
+  choose first, and no turn moves twice in a run. A turn never passes up its best swap for the sake
+  of a later one, which may then be handed over though other pairings would have mended both.
 - The best swap or chain moves the fewest working turns. After that its takers have the fewest other
   chores in those weeks, then it has the most even effort, and then the nearest dates. A tie goes to
   the turns that come first by date and column. There's no cap on chores in a week.
 - "Done the least" counts the table's points up to the end of the turn's week, and not the favors. A
   tie goes to whoever has fewer chores that week, and then to whoever is listed first.
+- Points are compared per week lived in the apartment, so a newcomer has nothing to catch up on.
 - A handover is owed in full, and a swap or chain only for the difference in effort. Nobody owes for
   a turn while it's open, or for one that was typed as plain `OPEN`.
 - A leaver who was due points for a turn that they now won't do passes them on to its new holder.
   That turn is recognized by the remark on the favor's line.
+- Credit is kept for a turn that's never done, if it stays open, or if its holder swaps it evenly
+  for one that they then move out before. Such a favor is deleted by hand.
 - New favors go just above the `Balance:` line. Those that are typed below it count too.
 - Deleting an absence doesn't undo its swaps or favors. Only open turns go back.
 - A newcomer only gets turns that are broken or open. Working turns aren't shared out again.

@@ -54,6 +54,8 @@ unless the last cell is empty.
 | `OPEN, was Anna` | Nobody could do it. Each run tries again, starting with Anna |
 
 One day away frees you for the whole week. If you'll do the chore anyway, or have done it, pin it.
+If you were due points for taking a turn, and it then stays open, that favor isn't canceled. Delete
+its line by hand.
 
 You can tick off a past or pinned turn. Its cell counts for the roommate whose name it begins with,
 in any case, unless a letter, a digit, a hyphen or an apostrophe comes straight after the name. If
@@ -107,6 +109,9 @@ stops with exit code 101 and leaves the file as it was.
 **Only tested:**
 - Reading lines, names, dates and today's date, that no turn is skipped, and that a good file is
   accepted. Generated households are typed in many ways, and have to read back as they were meant.
+  That includes whose turn a ticked cell is, and whom a row's remarks name.
+- That a lost or extra bar, or a column that's only in the heading, gets the file refused at that
+  row. Only the cells are counted, so a lost bar and an extra one in the same row go unnoticed.
 - That earlier turns choose first, how ties fall, that an open turn goes back to its owner first,
   and how a trade's difference in effort is split into favors.
 - The wording of the report and the balance line, that remarks and layout survive, and that a second
