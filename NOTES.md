@@ -48,8 +48,8 @@ None.
 - A newcomer only gets turns that are broken or open. Working turns aren't shared out again.
 - A `!` pins wherever it is in a cell, unless it's inside parentheses. One that ends the cell
   always pins. If a `(` is never closed, as in a sad smiley, any `!` after the first `)` pins.
-- A remark that names `Mei Lin` names `Mei` too, if both are roommates. Names aren't looked for in the
-  week's own cell, or in the remark of another turn.
+- A remark that names `Mei Lin` names `Mei` too, if both are roommates. Names aren't looked for in
+  the week's own cell, or in the remark of another turn.
 - A cell's remark stays in the cell when its name changes.
 - The file is refused if the `Balance:` line has anything before its `#` but a balance, since that
   would be overwritten. The balance can be out of date, and name someone who isn't listed.

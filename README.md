@@ -38,8 +38,8 @@ which gives its number and changes nothing.
 
 Each row of the table begins with `|` and the first day of its week. The heading gives each chore's
 effort points, and a column named `Remarks` can hold any text without a `|`. Each row needs as many
-cells as its heading, even if its remarks are empty or its week is past. Its closing `|` is optional,
-unless the last cell is empty.
+cells as its heading, even if its remarks are empty or its week is past. Its closing `|` is
+optional, unless the last cell is empty.
 
     | Week        | Kitchen (3)     | Bathroom (4) | Remarks  |
     | 2027-01-18! | Anna            | Emil         | landlord |
@@ -64,7 +64,7 @@ and `✓ Ben` are nobody's. The rest of the cell isn't understood, so `Ben + Cla
 `Ben forgot` give Ben all the points. In any other cell `Ben ✓` is refused, so to tick off this
 week's turn, pin it too.
 
-A turn whose holder is named in its row's `Remarks` also stays put while it works, and the row's
+A turn whose holder is named in its row's `Remarks` stays put while it works, and the row's
 other turns are free to move. A name counts in any case, where no letter or digit touches it, so
 `ben's swap` names Ben and `Benno visits` doesn't. Only the name is looked for, whatever the remark
 means: `Ben's birthday` holds his turn too.
