@@ -1,23 +1,32 @@
 # Notes
 
 ## Open questions
-None.
+- The heading above a file's first favor says "Delete a line once it's been paid back", which is bad
+  advice for a favor that `--pay-back` has offset. Should it be reworded? It stays for now, since a
+  run without the new options has to write what it did before.
+- If someone pays back with a turn, the favors are crossed off, and they then move out before that
+  turn, should their debt come back? For now it doesn't, since a crossed-off line is only a remark.
 
 ## Rules that must always hold
 1. Past weeks and pinned turns never change.
 2. Nobody is given a chore while they're away or outside their tenancy.
 3. No turn is dropped: one that nobody can do is marked open, and no other is.
 4. The effort points owed and due sum to zero.
-5. Our remarks and layout survive. Only the mended cells and the favors change, and a file that
-   can't be understood or saved stays as it was.
-6. A calendar that works is left alone, so running the command twice does no more than once.
-7. A turn that works only moves in a swap or a chain that mends a broken one. Swaps come before
-   chains, and chains before handovers. The report lists just the turns that changed hands.
-8. The new favors match the effort that changed hands.
+5. Our remarks and layout survive. Only the favors and the cells with a new holder change, and a
+   file that can't be understood or saved stays as it was.
+6. Without `--share` or `--pay-back`, a calendar that works is left alone. Running the same command
+   again on the same day changes nothing.
+7. A turn that works only moves in a swap or a chain that mends a broken one, or as a spare turn for
+   `--share` or `--pay-back`. Swaps come before chains, and chains before handovers. The report
+   lists just the turns that changed hands.
+8. The new favors match the effort that changed hands in mending or paying back.
 9. A past or pinned turn counts the same with or without a tick or a note after the name, and its
    cell never changes.
 10. A file in which a row's cells don't match its heading is never changed.
 11. A working turn whose holder is named in its row's remarks never moves.
+12. Sharing only gives turns to the person named, never takes them above their share, and changes
+    nobody's balance.
+13. Paying back never moves anyone's balance away from zero, or past it.
 
 ## Other rules
 - A week is past once its seventh day is over. In the current week, only today and later days count.
@@ -29,8 +38,8 @@ None.
   one day or a stay with no break.
 - A working turn in the current week isn't used for a swap, since it may be done already.
 - All direct swaps are made before any chain, and all chains before any handover. Earlier turns
-  choose first, and no turn moves twice in a run. A turn never passes up its best swap for the sake
-  of a later one, which may then be handed over though other pairings would have mended both.
+  choose first, and no turn moves twice in a mending. A turn never passes up its best swap for the
+  sake of a later one, which may then be handed over though other pairings would have mended both.
 - The best swap or chain moves the fewest working turns. After that its takers have the fewest other
   chores in those weeks, then it has the most even effort, and then the nearest dates. A tie goes to
   the turns that come first by date and column. There's no cap on chores in a week.
@@ -45,7 +54,16 @@ None.
   for one that they then move out before. Such a favor is deleted by hand.
 - New favors go just above the `Balance:` line. Those that are typed below it count too.
 - Deleting an absence doesn't undo its swaps or favors. Only open turns go back.
-- A newcomer only gets turns that are broken or open. Working turns aren't shared out again.
+- Without `--share`, a newcomer only gets turns that are broken or open.
+- `--share` takes any roommate's name. If they're above their share already, they keep their turns.
+- Someone who is due points for a turn keeps them if that turn is then shared.
+- In sharing and paying back, someone's chores in a week are all the turns in their name, even
+  pinned ones and those worth 0. An open turn is nobody's, whoever had it.
+- A turn that mending moves, and that sharing or paying back returns, is reported both times. Its
+  cell stays as it was typed.
+- Only `--pay-back` crosses favors off, and it counts those of 0 points too. A crossed-off line is a
+  remark, so a leaver has no credit to pass on from it.
+- `--pay-back` adds no `Balance:` line to a file that has no favors and gets none.
 - A `!` pins wherever it is in a cell, unless it's inside parentheses. One that ends the cell
   always pins. If a `(` is never closed, as in a sad smiley, any `!` after the first `)` pins.
 - A remark that names `Mei Lin` names `Mei` too, if both are roommates. Names aren't looked for in
