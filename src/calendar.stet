@@ -51,6 +51,23 @@ pub fn Calendar.with_holders(self, holders: [Holder]) -> Calendar {
   Calendar { ..self, turns }
 }
 
+// Returns the index of a week's first turn, and the index after its last.
+pub fn Calendar.week_range(self, week: Day) -> (Size, Size) {
+  claim result.0 <= result.1 <= @turns.size
+  claim every at, turn in @turns {
+    (at < result.0) == (turn.week < week) and (at < result.1) == (turn.week <= week)
+  }
+
+  prove every later in 0..@turns.size {
+    every earlier in 0..later { @turns[earlier].week <= @turns[later].week }
+  }
+
+  (
+    @turns.partition_point(turn => turn.week < week),
+    @turns.partition_point(turn => turn.week <= week),
+  )
+}
+
 // This is what the claims mean by being able to do a turn.
 pub spec fn can_do(calendar: Calendar, name: Str, week: Int, today: Int) -> Bool {
   calendar.roommates.get(name) is some(roommate) and every day in week..week + 7 {

@@ -50,27 +50,6 @@ pub fn Draft.is_broken(self, at: Size) -> Bool {
   @is_available(at) and not @calendar.works(@holders[at], @turn(at).week, @today)
 }
 
-// Returns the indexes of the turns in the same week as this one, including itself.
-pub fn Draft.same_week(self, at: Size) -> (Size, Size) {
-  proved require at < @holders.size
-  claim result.0 <= result.1 <= @holders.size
-  claim every other, turn in @calendar.turns {
-    (other < result.0) == (turn.week < @turn(at).week)
-      and (other < result.1) == (turn.week <= @turn(at).week)
-  }
-
-  week = @turn(at).week
-  turns = @calendar.turns
-  prove every later in 0..turns.size {
-    every earlier in 0..later { turns[earlier].week <= turns[later].week }
-  }
-
-  (
-    turns.partition_point(turn => turn.week < week),
-    turns.partition_point(turn => turn.week <= week),
-  )
-}
-
 pub fn Draft.is_held_by(self, at: Size, name: Str) -> Bool {
   @holders[at] is :person(holder) and holder == name
 }

@@ -40,7 +40,7 @@ fn points_so_far(draft: Draft, name: Str, at: Size) -> Int {
     .sum(other => points_by(draft, name, draft.turn(at).week, other))
 
   var points = 0
-  for other in 0..draft.same_week(at).1 {
+  for other in 0..draft.calendar.week_range(draft.turn(at).week).1 {
     invariant points
       == range_list(0, other).sum(done => points_by(draft, name, draft.turn(at).week, done))
 
@@ -59,7 +59,7 @@ pub fn turns_that_week(draft: Draft, name: Str, at: Size) -> Int {
   proved require at < draft.holders.size
   claim result == chores_in(draft, name, draft.turn(at).week)
 
-  (first, end) = draft.same_week(at)
+  (first, end) = draft.calendar.week_range(draft.turn(at).week)
   var count = 0
   for other in first..end {
     invariant count
