@@ -44,6 +44,16 @@ pub fn Roommate.is_home_throughout(self, days: Period) -> Bool {
   true
 }
 
+pub fn Roommate.is_tenant_throughout(self, days: Period) -> Bool {
+  claim result == every day in days.first..=days.last { lives_here_on(self, day) }
+
+  for day in days.first..=days.last {
+    if not @tenancies.any(tenancy => tenancy.has(day)) { return false }
+  }
+
+  true
+}
+
 pub fn Roommate.is_tenant_during(self, days: Period) -> Bool {
   claim result == any day in days.first..=days.last { lives_here_on(self, day) }
 
