@@ -5,7 +5,7 @@ import printf
 import system
 import time
 import zone
-import ./revision { Revision, revise }
+import ./revision { Request, Revision, UnlistedName, revise }
 import ./roommates { Day }
 import ./syntax { Mistake }
 
@@ -18,26 +18,31 @@ data Options {
   file: cli.File,
   dry_run: Bool,      // show the changes, but don't save them
   today: time.Date?,  // use this date, such as 2027-01-31, in place of the clock's
+  share: Text?,       // after mending, give this roommate turns up to their share
 }
 
 Options is cli.Cli {
-  file as "FILE", dry_run as "-n --dry-run", today as "--today DATE"
+  file as "FILE", dry_run as "-n --dry-run", today as "--today DATE", share as "--share NAME"
+}
+
+fn Options.request(self) -> Request {
+  if @share is some(name) { :share(name) } else { :only_mend }
 }
 
 fn local_today() -> time.Date { zone.local(system.time_zone()).to_local(Clock.now()).date }
 
-fn mend_file(path: Path, today: Day, is_dry_run: Bool) -> Revision {
+fn mend_file(path: Path, today: Day, request: Request, is_dry_run: Bool) -> Revision {
   claim if is_dry_run { io.update never called }
   claim never uses files except [files.read, io.update]
 
-  if is_dry_run { return revise(io.read_text(path), today) }
+  if is_dry_run { return revise(io.read_text(path), today, request) }
 
   // Roommates who run this at the same time take turns.
   var outcome: Revision? = none
   io.update(path, contents => {
     bytes = contents else fail io.error(path, :missing)
     text = bytes.utf8() else fail io.error(path, :not_utf8)
-    revised = revise(text, today)
+    revised = revise(text, today, request)
     outcome = revised
     copy revised.text.bytes
   })
@@ -50,9 +55,11 @@ fn refuse(message: Str) -> u8 { io.report(2, "mend-chores: {system.unquoted_line
 fn main() -> u8 {
   options = cli.read<Options>("mend-chores") catch e { return cli.report(e) }
   today = options.today else (local_today() catch e { return refuse("{e}") })
-  revised = mend_file(options.file.path(), today.day_number(), options.dry_run) catch e {
+  request = options.request()
+  revised = mend_file(options.file.path(), today.day_number(), request, options.dry_run) catch e {
     return match e {
       Mistake(mistake) => refuse("{options.file.text()}:{mistake.line_number}: {mistake.message}")
+      UnlistedName(unlisted) => refuse("--share: '{unlisted.name}' isn't listed after 'Roommates:'")
       io.Error(error) => refuse("{error.unquoted()}")
     }
   }

@@ -272,3 +272,98 @@ test "a remark only holds the working turns of those whom it names" with scenari
     ])
   })
 }
+
+test "a newcomer is given turns up to her share, once" with scenarios {
+  text = """
+    Roommates: Anna, Ben, Clara, Fatima
+    Fatima moves in 2027-01-13
+    | Week | Kitchen (3) | Bathroom (4) | Trash (1) |
+    | 2027-01-11 | Anna | Ben | Clara |
+    | 2027-01-18 | Clara | Anna | Ben |
+    | 2027-01-25 | Ben | Clara | Anna |
+    | 2027-02-01 | Anna | Ben | Clara |
+    | 2027-02-08 | Clara | Anna | Ben |
+
+    """
+  with_plan(text, () => {
+    expect run_command("{command} --share fatima") == success([
+      "Shared: Bathroom, week of 2027-01-18: Anna -> Fatima",
+      "Shared: Trash, week of 2027-02-01: Clara -> Fatima",
+      "Shared: Trash, week of 2027-02-08: Ben -> Fatima",
+      "Share: Fatima has 6 of 8",
+      "Saved.",
+    ])
+    expect read_file("plan") is some(saved)
+      and saved.lines().last_items(4) == [
+        "| 2027-01-18 | Clara | Fatima | Ben |",
+        "| 2027-01-25 | Ben | Clara | Anna |",
+        "| 2027-02-01 | Anna | Ben | Fatima |",
+        "| 2027-02-08 | Clara | Anna | Fatima |",
+      ]
+    expect run_command("{command} --share FATIMA")
+      == success(["Share: Fatima has 6 of 8", "Nothing to change."])
+  })
+}
+
+test "only spare turns are shared, and favors play no part" with scenarios {
+  text = """
+    Roommates: Anna, Ben, Fatima
+    Fatima moves in 2027-01-04
+    Fatima away 2027-01-27
+    Anna owes Ben 2
+    | Week | Kitchen (3) | Trash (1) | Remarks |
+    | 2027-01-04 | Anna | Ben | |
+    | 2027-01-11 | Ben! | Anna (for Ben) | |
+    | 2027-01-18 | Anna | OPEN! | anna's deal |
+    | 2027-01-25 | Ben | Anna | |
+    | 2027-02-01 | Anna | Ben | |
+
+    """
+  with_plan(text, () => {
+    printed = success([
+      "Shared: Kitchen, week of 2027-02-01: Anna -> Fatima",
+      "Share: Fatima has 3 of 5",
+      "Open: Trash, week of 2027-01-18: it's pinned",
+      "Balance: Anna owes 2, Ben is due 2",
+      "Not saved, since this is a dry run.",
+    ])
+    expect run_command("{command} --share Fatima -n") == CommandResult { ..printed, exit_code: 1 }
+    expect read_file("plan") == text
+  })
+}
+
+test "a turn that was just handed over counts toward a share" with scenarios {
+  text = """
+    Roommates: Anna, Ben, Emil, Fatima
+    Emil moves out 2027-01-10
+    Fatima moves in 2027-01-11
+    | Week | Kitchen (3) | Trash (1) |
+    | 2027-01-11 | Anna | Ben |
+    | 2027-01-18 | Ben | Anna |
+    | 2027-01-25 | Emil | Anna |
+
+    """
+  with_plan(text, () => {
+    expect run_command("{command} --share Fatima") == success([
+      "Handed over: Kitchen, week of 2027-01-25: Emil -> Fatima",
+      "Shared: Trash, week of 2027-01-11: Ben -> Fatima",
+      "Share: Fatima has 4 of 4",
+      "Saved.",
+    ])
+  })
+}
+
+test "nothing is mended if the name to share with isn't listed" with scenarios {
+  text = """
+    Roommates: Anna, Fatima
+    Anna away 2027-01-11
+    | Week | Kitchen (3) |
+    | 2027-01-11 | Anna |
+
+    """
+  with_plan(text, () => {
+    stderr = "mend-chores: --share: 'Fatma' isn't listed after 'Roommates:'\n"
+    expect run_command("{command} --share Fatma") == CommandResult { exit_code: 2, stderr }
+    expect read_file("plan") == text
+  })
+}

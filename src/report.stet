@@ -2,6 +2,8 @@
 import ./calendar { Calendar, is_past }
 import ./mending { Plan }
 import ./roommates { Day }
+import ./sharing { Sharing }
+import ./spares { Reshuffle }
 import ./steps { Transfer }
 
 pub fn changes(calendar: Calendar, plan: Plan) -> List<Text> {
@@ -18,6 +20,14 @@ pub fn changes(calendar: Calendar, plan: Plan) -> List<Text> {
   }
 
   lines
+}
+
+pub fn shared_turns(outcome: Sharing, name: Str) -> List<Text> {
+  moves("Shared", outcome.reshuffle) + ["Share: {name} has {outcome.points} of {outcome.share}"]
+}
+
+fn moves(heading: Str, reshuffle: Reshuffle) -> List<Text> {
+  reshuffle.transfers.map(transfer => "{heading}: {describe(reshuffle.calendar, transfer)}")
 }
 
 fn describe(calendar: Calendar, transfer: Transfer) -> Text {

@@ -1,20 +1,30 @@
 // One whole run, from the file's old text to its new text, with no input or output.
 import ./audit
-import ./calendar { Turn, is_past }
+import ./calendar { Calendar, Holder, Turn, is_past }
 import ./favors
 import ./ledger
 import ./mending
 import ./patching
 import ./report
 import ./roommates { Day }
+import ./sharing
 import ./sheet
+import ./syntax { listed_name }
+
+// What to do once the calendar is mended. A name is as it was typed.
+pub type Request = only_mend | share(name: Text)
+
+pub data UnlistedName { name: Text }
 
 pub data Revision { text: Text, is_changed: Bool, report: List<Text>, has_open_turns: Bool }
 
-pub fn revise(text: Str, today: Day) -> Revision {
+// What a request makes of a mended calendar. `holders` has an item for each of its turns.
+data Outcome { holders: List<Holder>, report: List<Text> = [] }
+
+pub fn revise(text: Str, today: Day, request: Request = :only_mend) -> Revision {
   // These hold because of the two checks below, so neither can be dropped unnoticed.
   claim if succeeds and sheet.read(text, today) returns was {
-    sheet.read(result.text, today) returns now and is_mended(was, now, today)
+    sheet.read(result.text, today) returns now and is_revised(was, now, today, request)
   }
 
   claim if succeeds { audit.check(text, result.text, today) returns _ }
@@ -22,11 +32,12 @@ pub fn revise(text: Str, today: Day) -> Revision {
   before = sheet.read(text, today)
   plan = mending.mend(before.calendar, today)
   new_favors = favors.incurred(before.calendar, plan, before.favors)
-  new_text = patching.patch(text, before, plan.holders, new_favors)
+  outcome = even_out(before.calendar.with_holders(plan.holders), request, today)
+  new_text = patching.patch(text, before, outcome.holders, new_favors)
 
   // The proofs are about the plan, so make sure that the new text says just what the plan does.
   after = sheet.read(new_text, today) catch _ { panic("the mended file can't be read") }
-  planned = before.calendar.with_holders(plan.holders)
+  planned = before.calendar.with_holders(outcome.holders)
   if after.calendar != planned or after.favors != before.favors_with(new_favors) {
     panic("the mended file differs from the plan")
   }
@@ -34,7 +45,8 @@ pub fn revise(text: Str, today: Day) -> Revision {
   // That can't notice what was misread both times, so have another reader look too.
   audit.check(text, new_text, today) catch _ { panic("the mended file failed its audit") }
 
-  var lines = report.changes(before.calendar, plan) + report.loose_ends(planned, today)
+  var lines =
+    report.changes(before.calendar, plan) + outcome.report + report.loose_ends(planned, today)
   for favor in new_favors {
     lines.push("Favor: {favor.debtor} owes {favor.creditor} {favor.points}")
   }
@@ -51,8 +63,26 @@ pub fn revise(text: Str, today: Day) -> Revision {
   }
 }
 
-spec fn is_mended(was: sheet.Sheet, now: sheet.Sheet, today: Day) -> Bool {
+fn even_out(mended: Calendar, request: Request, today: Day) -> Outcome {
+  match request {
+    :only_mend => Outcome { holders: mended.turns.map(turn => turn.holder) }
+    :share(typed) => {
+      name = listed_name(mended.roommates, typed) else fail UnlistedName { name: typed }
+      done = sharing.share(mended, name, today)
+      Outcome { holders: done.reshuffle.holders, report: report.shared_turns(done, name) }
+    }
+  }
+}
+
+spec fn is_revised(was: sheet.Sheet, now: sheet.Sheet, today: Day, request: Request) -> Bool {
   plan = mending.mend(was.calendar, today)
-  now.calendar == was.calendar.with_holders(plan.holders)
-    and now.favors == was.favors_with(favors.incurred(was.calendar, plan, was.favors))
+  mended = was.calendar.with_holders(plan.holders)
+  owed = was.favors_with(favors.incurred(was.calendar, plan, was.favors))
+  match request {
+    :only_mend => now.calendar == mended and now.favors == owed
+    :share(typed) => listed_name(mended.roommates, typed) is some(name)
+      and now.calendar
+        == was.calendar.with_holders(sharing.share(mended, name, today).reshuffle.holders)
+      and now.favors == owed
+  }
 }
