@@ -3,13 +3,17 @@
 import random { Rng }
 import ./household { Household, cell_count, monday, names, week_count }
 import ./model
-import ./revision { revise }
+import ./revision { Request, revise }
 import ./syntax { Mistake }
 
-fn check_run(house: Household) -> model.Run {
+fn check_run(house: Household, request: Request = :only_mend) -> model.Run {
   text = house.written()
-  revised = revise(text, monday + house.today)
-  expected = model.mend(house)
+  revised = revise(text, monday + house.today, request)
+  expected = match request {
+    :only_mend => model.mend(house)
+    :share(name) => model.share(house, names.find(name) else panic("they're listed"))
+  }
+
   expect revised.report == expected.report
   expect revised.text == expected.house.written()
   expect revised.is_changed == (expected.house != house)
@@ -67,6 +71,38 @@ test "a file that's edited and mended for weeks agrees with the model each time"
   for _ in 0..10 {
     edit_and_run(edit house, Edit.all, edit rng)
     expect not revise(house.written(), monday + house.today).is_changed
+  }
+}
+
+test "sharing with someone who has few turns agrees with the model, and often moves some" {
+  var moves = 0
+  for seed in 0..200 {
+    var rng = random.new(u64(seed)), house = household.draw(edit rng)
+    newcomer = rng.below(names.size)
+    for edit cell in house.cells {
+      if cell.owner == newcomer { cell.owner = rng.below(names.size) }
+    }
+
+    run = check_run(house, :share(names[newcomer]))
+    moves += run.report.count(line => line.starts_with("Shared"))
+  }
+
+  expect moves >= 100
+}
+
+fn draw_request(edit rng: Rng) -> Request { :share(names[rng.below(names.size)]) }
+
+test "a file that's edited and evened out for weeks agrees with the model each time" (seed: u64) {
+  var rng = random.new(seed), house = household.draw(edit rng)
+  for _ in 0..6 {
+    request = draw_request(edit rng)
+    house = check_run(house, request).house
+    expect not revise(house.written(), monday + house.today, request).is_changed
+    for _ in 0..rng.below(5) {
+      apply(edit house, Edit.all[rng.below(Edit.all.size)], edit rng)
+    }
+
+    house.today += rng.below(5)
   }
 }
 

@@ -1,6 +1,6 @@
-// A slow and plain mender, written from NOTES.md, that the program has to agree with. It tries
-// every trade, and shares no code with the program.
-import ./household { Debt, Household, cell_count, first_day, label, names }
+// A slow and plain mender, written from NOTES.md and the tickets, that the program has to agree
+// with. It tries every trade, and shares no code with the program.
+import ./household { Debt, Household, cell_count, first_day, label, names, week_count }
 
 const people = List.filled_by(names.size, who => who)
 const every_cell = List.filled_by(cell_count, at => at)
@@ -184,7 +184,7 @@ fn Run.sum_up(edit self, earlier_count: Int) {
   @report.push(line)
 }
 
-pub fn mend(house: Household) -> Run {
+fn mend_turns(house: Household) -> Run {
   var run = Run { house }
   for at, cell in house.cells {
     if is_broken(house, at) and cell.owner is some(who) and can_do(house, who, at) {
@@ -202,6 +202,66 @@ pub fn mend(house: Household) -> Run {
     if is_broken(run.house, at) { run.hand_over(at) }
   }
 
+  run
+}
+
+pub fn mend(house: Household) -> Run {
+  var run = mend_turns(house)
+  run.sum_up(house.debts.size)
+  run
+}
+
+fn is_spare(house: Household, at: Int) -> Bool {
+  works(house, at)
+    and house.effort(at) > 0
+    and not house.is_pinned(at)
+    and not house.cells[at].has_remark
+    and not house.named[at / 3].has(owner(house, at))
+    and house.today < first_day(at)
+}
+
+fn lives_here_all_week(house: Household, who: Int, at: Int) -> Bool {
+  [0, 1, 2, 3, 4, 5, 6].all(day => house.lives_here(who, first_day(at) + day))
+}
+
+fn points_in(house: Household, who: Int, cells: [Int]) -> Int {
+  cells.filter(at => holds(house, who, at)).sum(at => house.effort(at))
+}
+
+// Every number of people up to four divides 12, so this is exact.
+fn share_in_twelfths(house: Household, cells: [Int]) -> Int {
+  turns = cells.filter(at => house.cells[at].is_turn())
+  turns.sum(at => 12 * house.effort(at) / people.count(who => lives_here_all_week(house, who, at)))
+}
+
+// `theirs` has the cells of their weeks, and `given` the points that each person has given them.
+fn next_to_share(house: Household, who: Int, theirs: [Int], week: Int, given: [Int]) -> Int? {
+  so_far = theirs.filter(at => at / 3 <= week)
+  if 12 * points_in(house, who, so_far) >= share_in_twelfths(house, so_far) { return none }
+  fitting = theirs.filter(
+    at => at / 3 == week
+      and is_spare(house, at)
+      and can_do(house, who, at)
+      and chores_that_week(house, owner(house, at), at) > chores_that_week(house, who, at)
+      and 12 * (points_in(house, who, theirs) + house.effort(at))
+        <= share_in_twelfths(house, theirs)
+  )
+  fitting.min_by(at => (given[owner(house, at)], -points_in(house, owner(house, at), theirs), at))
+}
+
+pub fn share(house: Household, who: Int) -> Run {
+  var run = mend_turns(house), given = List.filled(names.size, 0)
+  theirs =
+    every_cell.filter(at => house.today < first_day(at) and lives_here_all_week(house, who, at))
+  for week in 0..week_count {
+    while next_to_share(run.house, who, theirs, week, given) is some(at) {
+      given[owner(run.house, at)] += house.effort(at)
+      run.give("Shared: ", at, who, 0)
+    }
+  }
+
+  points = points_in(run.house, who, theirs)
+  run.report.push("Share: {names[who]} has {points} of {share_in_twelfths(house, theirs) / 12}")
   run.sum_up(house.debts.size)
   run
 }
