@@ -132,7 +132,7 @@ fn for_trade(calendar: Calendar, transfers: [Transfer]) -> List<Favor> {
   })
 }
 
-fn favor_for(turn: Turn, debtor: Str, creditor: Str, points: Int) -> Favor {
+pub fn favor_for(turn: Turn, debtor: Str, creditor: Str, points: Int) -> Favor {
   Favor { debtor, creditor, points, reason: turn.label() }
 }
 

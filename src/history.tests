@@ -12,6 +12,7 @@ fn check_run(house: Household, request: Request = :only_mend) -> model.Run {
   expected = match request {
     :only_mend => model.mend(house)
     :share(name) => model.share(house, names.find(name) else panic("they're listed"))
+    :pay_back => model.pay_back(house)
   }
 
   expect revised.report == expected.report
@@ -90,7 +91,19 @@ test "sharing with someone who has few turns agrees with the model, and often mo
   expect moves >= 100
 }
 
-fn draw_request(edit rng: Rng) -> Request { :share(names[rng.below(names.size)]) }
+test "paying back agrees with the model, and often moves turns" {
+  var report = List<Text>()
+  for seed in 0..200 {
+    var rng = random.new(u64(seed))
+    report.append(check_run(household.draw(edit rng), :pay_back).report)
+  }
+
+  expect report.count(line => line.starts_with("Paid back")) >= 100
+}
+
+fn draw_request(edit rng: Rng) -> Request {
+  if rng.chance(0.5) { :share(names[rng.below(names.size)]) } else { :pay_back }
+}
 
 test "a file that's edited and evened out for weeks agrees with the model each time" (seed: u64) {
   var rng = random.new(seed), house = household.draw(edit rng)

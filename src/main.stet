@@ -19,14 +19,15 @@ data Options {
   dry_run: Bool,      // show the changes, but don't save them
   today: time.Date?,  // use this date, such as 2027-01-31, in place of the clock's
   share: Text?,       // after mending, give this roommate turns up to their share
-}
+  pay_back: Bool,     // after mending, give turns to those who owe, from those who are due
+} where share is none or not pay_back, "--share and --pay-back can't be used together"
 
 Options is cli.Cli {
   file as "FILE", dry_run as "-n --dry-run", today as "--today DATE", share as "--share NAME"
 }
 
 fn Options.request(self) -> Request {
-  if @share is some(name) { :share(name) } else { :only_mend }
+  if @share is some(name) { :share(name) } else if @pay_back { :pay_back } else { :only_mend }
 }
 
 fn local_today() -> time.Date { zone.local(system.time_zone()).to_local(Clock.now()).date }

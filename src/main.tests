@@ -367,3 +367,45 @@ test "nothing is mended if the name to share with isn't listed" with scenarios {
     expect read_file("plan") == text
   })
 }
+
+test "a debt is paid back with a spare turn, and every favor stays while one is owed"
+    with scenarios {
+  text = """
+    Roommates: Anna, Ben, Clara
+    Anna away 2027-01-20
+    | Week | Kitchen (3) | Bathroom (4) | Trash (1) |
+    | 2027-01-04 | Ben | Clara | - |
+    | 2027-01-11 | Ben! | Ben | Clara (deal) |
+    | 2027-01-18 | Ben | Anna! | Clara |
+    | 2027-01-25 | Ben | Anna | Clara |
+    Anna owes Ben 3
+    Anna owes Clara 2
+
+    """
+  with_plan(text, () => {
+    expect run_command("{command} --pay-back") == success([
+      "Paid back: Kitchen, week of 2027-01-25: Ben -> Anna",
+      "Pinned: Bathroom, week of 2027-01-18: Anna keeps it, but isn't home for the whole week",
+      "Favor: Ben owes Anna 3",
+      "Balance: Anna owes 2, Clara is due 2",
+      "Saved.",
+    ])
+    expect read_file("plan") is some(saved)
+      and saved.lines().last_items(5) == [
+        "| 2027-01-25 | Anna | Anna | Clara |",
+        "Anna owes Ben 3",
+        "Anna owes Clara 2",
+        "Ben owes Anna 3  # Kitchen, week of 2027-01-25",
+        "Balance: Anna owes 2, Clara is due 2",
+      ]
+  })
+}
+
+test "sharing and paying back at once is refused" with scenarios {
+  with_plan(before, () => {
+    outcome = run_command("{command} --share Ben --pay-back")
+    expect outcome.exit_code == 2 and outcome.stdout == ""
+    expect outcome.stderr.contains("--share and --pay-back can't be used together")
+    expect read_file("plan") == before
+  })
+}

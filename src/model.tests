@@ -265,3 +265,28 @@ pub fn share(house: Household, who: Int) -> Run {
   run.sum_up(house.debts.size)
   run
 }
+
+// Returns a cell, and who takes it.
+fn next_to_pay_back(house: Household) -> (Int, Int)? {
+  var moves = List<(Int, Int)>()
+  for at in every_cell.filter(at => is_spare(house, at)) {
+    holder = owner(house, at)
+    for who in people.filter(who => can_do(house, who, at)) {
+      limit = min(-net_due(house.debts, who), net_due(house.debts, holder))
+      has_more = chores_that_week(house, who, at) > chores_that_week(house, holder, at)
+      if house.effort(at) <= limit and not has_more { moves.push((at, who)) }
+    }
+  }
+
+  moves.min_by(((at, who)) => (chores_that_week(house, who, at), -house.effort(at), at, who))
+}
+
+pub fn pay_back(house: Household) -> Run {
+  var run = mend_turns(house)
+  while next_to_pay_back(run.house) is some((at, who)) {
+    run.give("Paid back: ", at, who, house.effort(at))
+  }
+
+  run.sum_up(house.debts.size)
+  run
+}

@@ -1,6 +1,7 @@
 // Says what was changed, and what the roommates still have to sort out.
 import ./calendar { Calendar, is_past }
 import ./mending { Plan }
+import ./repayment { Repayment }
 import ./roommates { Day }
 import ./sharing { Sharing }
 import ./spares { Reshuffle }
@@ -25,6 +26,8 @@ pub fn changes(calendar: Calendar, plan: Plan) -> List<Text> {
 pub fn shared_turns(outcome: Sharing, name: Str) -> List<Text> {
   moves("Shared", outcome.reshuffle) + ["Share: {name} has {outcome.points} of {outcome.share}"]
 }
+
+pub fn paid_back(outcome: Repayment) -> List<Text> { moves("Paid back", outcome.reshuffle) }
 
 fn moves(heading: Str, reshuffle: Reshuffle) -> List<Text> {
   reshuffle.transfers.map(transfer => "{heading}: {describe(reshuffle.calendar, transfer)}")

@@ -2,9 +2,10 @@
 import ./audit
 import ./calendar { Calendar, Holder, Turn, is_past }
 import ./favors
-import ./ledger
+import ./ledger { Favor }
 import ./mending
 import ./patching
+import ./repayment
 import ./report
 import ./roommates { Day }
 import ./sharing
@@ -12,14 +13,14 @@ import ./sheet
 import ./syntax { listed_name }
 
 // What to do once the calendar is mended. A name is as it was typed.
-pub type Request = only_mend | share(name: Text)
+pub type Request = only_mend | share(name: Text) | pay_back
 
 pub data UnlistedName { name: Text }
 
 pub data Revision { text: Text, is_changed: Bool, report: List<Text>, has_open_turns: Bool }
 
 // What a request makes of a mended calendar. `holders` has an item for each of its turns.
-data Outcome { holders: List<Holder>, report: List<Text> = [] }
+data Outcome { holders: List<Holder>, favors: List<Favor> = [], report: List<Text> = [] }
 
 pub fn revise(text: Str, today: Day, request: Request = :only_mend) -> Revision {
   // These hold because of the two checks below, so neither can be dropped unnoticed.
@@ -31,8 +32,10 @@ pub fn revise(text: Str, today: Day, request: Request = :only_mend) -> Revision 
 
   before = sheet.read(text, today)
   plan = mending.mend(before.calendar, today)
-  new_favors = favors.incurred(before.calendar, plan, before.favors)
-  outcome = even_out(before.calendar.with_holders(plan.holders), request, today)
+  mended = before.calendar.with_holders(plan.holders)
+  incurred = favors.incurred(before.calendar, plan, before.favors)
+  outcome = even_out(mended, before.favors_with(incurred), request, today)
+  new_favors = incurred + outcome.favors
   new_text = patching.patch(text, before, outcome.holders, new_favors)
 
   // The proofs are about the plan, so make sure that the new text says just what the plan does.
@@ -63,7 +66,7 @@ pub fn revise(text: Str, today: Day, request: Request = :only_mend) -> Revision 
   }
 }
 
-fn even_out(mended: Calendar, request: Request, today: Day) -> Outcome {
+fn even_out(mended: Calendar, owed: [Favor], request: Request, today: Day) -> Outcome {
   match request {
     :only_mend => Outcome { holders: mended.turns.map(turn => turn.holder) }
     :share(typed) => {
@@ -71,18 +74,32 @@ fn even_out(mended: Calendar, request: Request, today: Day) -> Outcome {
       done = sharing.share(mended, name, today)
       Outcome { holders: done.reshuffle.holders, report: report.shared_turns(done, name) }
     }
+    :pay_back => {
+      done = repayment.pay_back(mended, owed, today)
+      Outcome {
+        holders: done.reshuffle.holders,
+        favors: done.favors,
+        report: report.paid_back(done),
+      }
+    }
   }
 }
 
 spec fn is_revised(was: sheet.Sheet, now: sheet.Sheet, today: Day, request: Request) -> Bool {
   plan = mending.mend(was.calendar, today)
   mended = was.calendar.with_holders(plan.holders)
-  owed = was.favors_with(favors.incurred(was.calendar, plan, was.favors))
+  incurred = favors.incurred(was.calendar, plan, was.favors)
+  owed = was.favors_with(incurred)
   match request {
     :only_mend => now.calendar == mended and now.favors == owed
     :share(typed) => listed_name(mended.roommates, typed) is some(name)
       and now.calendar
         == was.calendar.with_holders(sharing.share(mended, name, today).reshuffle.holders)
       and now.favors == owed
+    :pay_back => {
+      done = repayment.pay_back(mended, owed, today)
+      now.calendar == was.calendar.with_holders(done.reshuffle.holders)
+        and now.favors == was.favors_with(incurred + done.favors)
+    }
   }
 }
