@@ -95,10 +95,15 @@ test "paying back agrees with the model, and often moves turns" {
   var report = List<Text>()
   for seed in 0..200 {
     var rng = random.new(u64(seed))
-    report.append(check_run(household.draw(edit rng), :pay_back).report)
+    house = household.draw(edit rng)
+    report.append(check_run(house, :pay_back).report)
+
+    // Drawn debts can seldom be paid off exactly, but those from a mending often can.
+    report.append(check_run(Household { ..house, debts: [] }, :pay_back).report)
   }
 
   expect report.count(line => line.starts_with("Paid back")) >= 100
+  expect report.count(line => line.starts_with("Crossed off")) >= 10
 }
 
 fn draw_request(edit rng: Rng) -> Request {

@@ -28,7 +28,7 @@ pub data Move { who: Int, day: Int, is_in: Bool }
 pub data Debt { debtor: Int, creditor: Int, points: Int, at: Int? }
 
 // Each person's moves are in order of their days. `named` has, for each week, the people whom its
-// Remarks cell names.
+// Remarks cell names. `paid` has the debts that have been crossed off.
 pub data Household {
   today: Int,
   efforts: List<Int>,
@@ -37,6 +37,7 @@ pub data Household {
   named: List<List<Int>> = [],
   trips: List<Trip> = [],
   moves: List<Move> = [],
+  paid: List<Debt> = [],
   debts: List<Debt> = [],
   has_favors_heading: Bool = false,
   balance_line: Text? = none,
@@ -190,6 +191,7 @@ pub fn Household.written(self) -> Text {
     text.add("\n# Favors, in effort points. Delete a line once it's been paid back.\n")
   }
 
+  for debt in @paid { text.add("# paid: {debt.line()}\n") }
   for debt in @debts { text.add("{debt.line()}\n") }
   if @balance_line is some(line) { text.add("{line}\n") }
   text

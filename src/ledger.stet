@@ -25,6 +25,12 @@ pub spec fn net_due(favors: [Favor], name: Text) -> Int {
     - favors.sum(favor => if favor.debtor == name { favor.points } else { 0 })
 }
 
+pub fn is_even(favors: [Favor]) -> Bool {
+  claim result == every name: Text { net_due(favors, name) == 0 }
+
+  balances(favors).all((_, points) => points == 0)
+}
+
 pub fn balance_line(favors: [Favor]) -> Text {
   var owing = List<Text>(), due = List<Text>()
   for name, points in balances(favors) {

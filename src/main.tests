@@ -409,3 +409,65 @@ test "sharing and paying back at once is refused" with scenarios {
     expect read_file("plan") == before
   })
 }
+
+test "favors are crossed off once everyone is even" with scenarios {
+  text = """
+    Roommates: Anna, Ben, Clara
+    | Week | Kitchen (3) | Trash (1) |
+    | 2027-01-11 | Clara | Anna |
+    | 2027-01-18 | Ben | Clara |
+    | 2027-01-25 | Clara | Ben |
+    Anna owes Ben 4  # the party
+    Ben owes Clara 4
+    Balance: Anna owes 4, Clara is due 4
+
+    """
+  with_plan(text, () => {
+    expect run_command("{command} --pay-back") == success([
+      "Paid back: Kitchen, week of 2027-01-25: Clara -> Anna",
+      "Paid back: Trash, week of 2027-01-18: Clara -> Anna",
+      "Favor: Clara owes Anna 3",
+      "Favor: Clara owes Anna 1",
+      "Crossed off: 4",
+      "Balance: all even",
+      "Saved.",
+    ])
+    expect read_file("plan") is some(saved)
+      and saved.lines().last_items(5) == [
+        "# paid: Anna owes Ben 4  # the party",
+        "# paid: Ben owes Clara 4",
+        "# paid: Clara owes Anna 3  # Kitchen, week of 2027-01-25",
+        "# paid: Clara owes Anna 1  # Trash, week of 2027-01-18",
+        "Balance: all even",
+      ]
+    expect run_command("{command} --pay-back")
+      == success(["Balance: all even", "Nothing to change."])
+  })
+}
+
+test "a turn that was just handed over can be used to pay back" with scenarios {
+  text = """
+    Roommates: Anna, Ben, Emil
+    Emil moves out 2027-01-10
+    | Week | Kitchen (3) |
+    | 2027-01-04 | Anna |
+    | 2027-01-11 | Emil |
+    Anna owes Ben 3
+
+    """
+  with_plan(text, () => {
+    expect run_command("{command} --pay-back") == success([
+      "Handed over: Kitchen, week of 2027-01-11: Emil -> Ben",
+      "Paid back: Kitchen, week of 2027-01-11: Ben -> Anna",
+      "Favor: Ben owes Anna 3",
+      "Crossed off: 2",
+      "Balance: all even",
+      "Saved.",
+    ])
+  })
+}
+
+test "a debt is only paid back once if two runs ask at the same time" with scenarios {
+  pay_back = "{command} --pay-back"
+  with_plan(before + "Ben owes Clara 3\n", () => check_concurrent(pay_back, pay_back))
+}

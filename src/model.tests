@@ -288,5 +288,12 @@ pub fn pay_back(house: Household) -> Run {
   }
 
   run.sum_up(house.debts.size)
+  debts = run.house.debts
+  if debts.size > 0 and people.all(who => net_due(debts, who) == 0) {
+    run.report.insert(run.report.size - 1, "Crossed off: {debts.size}")
+    run.house.paid.extend(debts)
+    run.house.debts = []
+  }
+
   run
 }

@@ -31,10 +31,26 @@ pub fn patch(text: Str, sheet: Sheet, holders: [Holder], new_favors: [Favor] = [
 
 const favors_heading = "# Favors, in effort points. Delete a line once it's been paid back."
 
+// Turns every favor into a remark. `sheet` has to come from `text`.
+pub fn cross_off(text: Str, sheet: Sheet) -> Text {
+  var lines: List<Text> = text.split('\n').map(line => copy line)
+  for at in sheet.favor_lines {
+    (margin, rest) = split_margin(lines[at])
+    lines[at] = "{margin}# paid: {rest}"
+  }
+
+  lines.join("\n")
+}
+
+// Splits a line just before its first word.
+fn split_margin(line: Str) -> (Str, Str) {
+  unicode.split_prefix_where(line, c => c.is_space() or c == '\u{feff}')
+}
+
 // Replaces what the line says, and keeps the margins and the comment around that. Each statement
 // gets the line's indent.
 fn patch_balance(line: Str, statements: [Text], newline: Str) -> Text {
-  (before, rest) = unicode.split_prefix_where(line, c => c.is_space() or c == '\u{feff}')
+  (before, rest) = split_margin(line)
   old_statement = unicode.trim(rest.cut('#').0)
   indent = before.trim_prefix("\u{feff}")
   "{before}{statements.join("{newline}{indent}")}{rest[old_statement.size..]}"

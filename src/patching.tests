@@ -82,3 +82,11 @@ test "a favor that was added by hand gets a balance" {
   expect with_favors("Jörg owes Anna 1\n", [])
     == "Jörg owes Anna 1\nBalance: Jörg owes 1, Anna is due 1\n"
 }
+
+test "a favor is crossed off at its first word, wherever it is" {
+  lines =
+    "\u{feff}*anna  owes Jörg 1\n{top}Balance:\n\t\u{a0}*Jörg owes Anna 1 # hi \n# Anna owes Jörg 2"
+  marked = lines.replace("\n", each("\n", "\r\n"))
+  text = marked.replace("*", "")
+  expect cross_off(text, sheet.read(text, 0)) == marked.replace("*", "# paid: ")
+}

@@ -9,7 +9,7 @@ import ./repayment
 import ./report
 import ./roommates { Day }
 import ./sharing
-import ./sheet
+import ./sheet { Sheet }
 import ./syntax { listed_name }
 
 // What to do once the calendar is mended. A name is as it was typed.
@@ -36,16 +36,18 @@ pub fn revise(text: Str, today: Day, request: Request = :only_mend) -> Revision 
   incurred = favors.incurred(before.calendar, plan, before.favors)
   outcome = even_out(mended, before.favors_with(incurred), request, today)
   new_favors = incurred + outcome.favors
-  new_text = patching.patch(text, before, outcome.holders, new_favors)
-
-  // The proofs are about the plan, so make sure that the new text says just what the plan does.
-  after = sheet.read(new_text, today) catch _ { panic("the mended file can't be read") }
   planned = before.calendar.with_holders(outcome.holders)
-  if after.calendar != planned or after.favors != before.favors_with(new_favors) {
-    panic("the mended file differs from the plan")
+  all_favors = before.favors_with(new_favors)
+
+  var new_text = patching.patch(text, before, outcome.holders, new_favors)
+  var after = read_back(new_text, today, planned, all_favors)
+  is_paid_off = request is :pay_back and not all_favors.is_empty() and ledger.is_even(all_favors)
+  if is_paid_off {
+    new_text = patching.cross_off(new_text, after)
+    after = read_back(new_text, today, planned, [])
   }
 
-  // That can't notice what was misread both times, so have another reader look too.
+  // Reading back can't notice what was misread both times, so have another reader look too.
   audit.check(text, new_text, today) catch _ { panic("the mended file failed its audit") }
 
   var lines =
@@ -54,6 +56,7 @@ pub fn revise(text: Str, today: Day, request: Request = :only_mend) -> Revision 
     lines.push("Favor: {favor.debtor} owes {favor.creditor} {favor.points}")
   }
 
+  if is_paid_off { lines.push("Crossed off: {all_favors.size}") }
   if after.balance_at is not none { lines.push(ledger.balance_line(after.favors)) }
 
   Revision {
@@ -85,7 +88,17 @@ fn even_out(mended: Calendar, owed: [Favor], request: Request, today: Day) -> Ou
   }
 }
 
-spec fn is_revised(was: sheet.Sheet, now: sheet.Sheet, today: Day, request: Request) -> Bool {
+// The proofs are about the plan, so make sure that the new text says just what the plan does.
+fn read_back(new_text: Str, today: Day, planned: Calendar, planned_favors: [Favor]) -> Sheet {
+  after = sheet.read(new_text, today) catch _ { panic("the mended file can't be read") }
+  if after.calendar != planned or after.favors != planned_favors {
+    panic("the mended file differs from the plan")
+  }
+
+  after
+}
+
+spec fn is_revised(was: Sheet, now: Sheet, today: Day, request: Request) -> Bool {
   plan = mending.mend(was.calendar, today)
   mended = was.calendar.with_holders(plan.holders)
   incurred = favors.incurred(was.calendar, plan, was.favors)
@@ -98,8 +111,13 @@ spec fn is_revised(was: sheet.Sheet, now: sheet.Sheet, today: Day, request: Requ
       and now.favors == owed
     :pay_back => {
       done = repayment.pay_back(mended, owed, today)
+      all_favors = was.favors_with(incurred + done.favors)
       now.calendar == was.calendar.with_holders(done.reshuffle.holders)
-        and now.favors == was.favors_with(incurred + done.favors)
+        and if ledger.is_even(all_favors) {
+          now.favors.is_empty()
+        } else {
+          now.favors == all_favors
+        }
     }
   }
 }

@@ -10,11 +10,12 @@ import ./syntax { Line, Mistake, leading_name, names_in }
 // Where a turn is written: the index of its line, and of its cell among the parts between bars.
 pub data Place { line: Size, part: Size, heading_width: Int }
 
-// `places` has an item for each of the calendar's turns.
+// `places` has an item for each of the calendar's turns, and `favor_lines` for each favor.
 pub data Sheet {
   calendar: Calendar,
   places: List<Place>,
   favors: List<Favor>,
+  favor_lines: List<Size>,
   balance_at: BalancePlace?,
 }
 
@@ -38,7 +39,7 @@ pub fn read(text: Str, today: Day) -> Sheet {
     if line.text.starts_with("|") { table_lines.push(line) } else { other_lines.push(line) }
   }
 
-  Statements { roommates, favors, balance_at } = statements.read(other_lines)
+  Statements { roommates, favors, favor_lines, balance_at } = statements.read(other_lines)
   rows = read_rows(table_lines, roommates, today)
   var turns = List<Turn>(), places = List<Place>()
   for row in rows {
@@ -49,7 +50,7 @@ pub fn read(text: Str, today: Day) -> Sheet {
   }
 
   calendar = Calendar { roommates, weeks: rows.map(row => row.week), turns }
-  Sheet { calendar, places, favors, balance_at }
+  Sheet { calendar, places, favors, favor_lines, balance_at }
 }
 
 // An editor may begin a new line at these, and after a remark that line would go unread.

@@ -7,7 +7,13 @@ import ./syntax { Line, listed_name, single_spaced }
 // Where the favors are summed up: the index of that line, and how many of them are above it.
 pub data BalancePlace { line: Size, favors_above: Size }
 
-pub data Statements { roommates: Roommates, favors: List<Favor>, balance_at: BalancePlace? }
+// `favor_lines` has the index of each favor's line.
+pub data Statements {
+  roommates: Roommates,
+  favors: List<Favor>,
+  favor_lines: List<Size>,
+  balance_at: BalancePlace?,
+}
 
 type Direction = moves_in | moves_out
 data Move { day: Day, direction: Direction, line: Line }
@@ -23,7 +29,8 @@ pub fn read(lines: [Line]) -> Statements {
     if line.after_label("Roommates") is some(names) { add_roommates(edit roommates, names, line) }
   }
 
-  var moves = Map<Text, List<Move>>(), favors = List<Favor>(), balance_at: BalancePlace? = none
+  var moves = Map<Text, List<Move>>(), balance_at: BalancePlace? = none
+  var favors = List<Favor>(), favor_lines = List<Size>()
   for line in lines {
     if line.statement().is_empty() or line.after_label("Roommates") is not none { continue }
     if line.after_label("Balance") is some(summary) {
@@ -44,13 +51,16 @@ pub fn read(lines: [Line]) -> Statements {
         direction: Direction = if way == "in" { :moves_in } else { :moves_out }
         moves.get_or_insert(name, []).push(Move { day: line.read_day(day), direction, line })
       }
-      ["owes", _, _, ..] => favors.push(read_favor(name, words[verb_at + 1..], roommates, line))
+      ["owes", _, _, ..] => {
+        favors.push(read_favor(name, words[verb_at + 1..], roommates, line))
+        favor_lines.push(line.number - 1)
+      }
       else => fail not_understood(line)
     }
   }
 
   for name, own_moves in moves { roommates[name].tenancies = tenancies(name, own_moves) }
-  Statements { roommates, favors, balance_at }
+  Statements { roommates, favors, favor_lines, balance_at }
 }
 
 fn not_understood(line: Line) -> syntax.Mistake {
