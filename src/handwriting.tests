@@ -5,7 +5,7 @@ import unicode
 import ./calendar { Holder }
 import ./household { Cell, Household, cell_count, chores, date, first_day, monday, names }
 import ./model
-import ./revision { revise }
+import ./revision { Request, revise }
 import ./roommates { Period }
 import ./sheet
 
@@ -203,6 +203,19 @@ test "how a file is typed makes no difference to how it's mended" (seed: u64) {
   expect revised.report == expected.report[..expected.report.size - 1] + [model.balance_line(debts)]
   check_reading(revised.text, expected.house)
   expect not revise(revised.text, monday + house.today).is_changed
+}
+
+test "how a file is typed makes no difference to how it's evened out" (seed: u64) {
+  var rng = random.new(seed)
+  var house = Household { ..household.draw(edit rng), balance_line: "Balance:" }
+  house.debts.truncate(rng.below(3))
+  who = rng.below(names.size)
+  request: Request = if rng.chance(0.5) { :pay_back } else { :share(typed_name(edit rng, who)) }
+  expected = if request is :pay_back { model.pay_back(house) } else { model.share(house, who) }
+  revised = revise(typed(edit rng, house, house.debts.size), monday + house.today, request)
+  expect revised.report == expected.report
+  check_reading(revised.text, expected.house)
+  expect not revise(revised.text, monday + house.today, request).is_changed
 }
 
 // Several of these begin with another.

@@ -23,3 +23,18 @@ grep -q '^Handed over:' out
 cp large.txt once.txt
 "$PROGRAM" large.txt --today 2027-01-01 | grep -qx 'Nothing to change.'
 cmp once.txt large.txt
+
+# Evens out the mended calendar with a line added to it, and checks that once is enough.
+even_out() {
+  { cat once.txt; echo "$1"; } > large.txt
+  shift
+  "$PROGRAM" "$@" large.txt --today 2027-01-01 > out
+  "$PROGRAM" "$@" large.txt --today 2027-01-01 | grep -qx 'Nothing to change.'
+}
+
+even_out 'Roommates: Greta' --share greta
+test "$(grep -c '^Shared:.* -> Greta$' out)" -ge 300
+even_out 'Ben owes Clara 9000
+Deniz owes Anna 9000
+Deniz owes Emil 9000' --pay-back
+test "$(grep -c '^Paid back:' out)" -ge 500
