@@ -30,6 +30,10 @@ pub spec fn is_spare(calendar: Calendar, turn: Turn, today: Int) -> Bool {
     and today < turn.week
 }
 
+pub spec fn is_of(reshuffle: Reshuffle, calendar: Calendar, today: Int) -> Bool {
+  identical(reshuffle.calendar, calendar) and reshuffle.today == today
+}
+
 pub fn Reshuffle.new(take calendar: Calendar, today: Day) -> Reshuffle {
   holders = calendar.turns.map(turn => turn.holder)
   Reshuffle { calendar, today, holders }
@@ -39,6 +43,11 @@ pub fn Reshuffle.turn(self, at: Size) -> read Turn { @calendar.turns[at] }
 
 // Returns who has a turn, if it's spare and hasn't been passed on already.
 pub fn Reshuffle.giver(self, at: Size) -> Str? {
+  proved require at < @holders.size
+  claim (result is not none)
+    == (@holders[at] == @turn(at).holder and is_spare(@calendar, @turn(at), @today))
+  claim if result is some(name) { @turn(at).holder is :person(holder) and holder == name }
+
   turn = @turn(at)
   if @holders[at] != turn.holder or turn.effort == 0 { return none }
   if turn.is_pinned or turn.is_agreed() or turn.week <= @today { return none }
@@ -58,6 +67,8 @@ pub fn Reshuffle.chores_that_week(self, name: Str, at: Size) -> Int {
 pub fn Reshuffle.apply(edit self, take transfer: Transfer) {
   proved require transfer.at < @holders.size and @is_free(transfer.taker, transfer.at)
   proved require @giver(transfer.at) is some(giver) and giver != transfer.taker
+  claim @transfers == old @transfers + [old transfer]
+  claim makes([old transfer], old @holders, @holders)
 
   @holders[transfer.at] = :person(transfer.taker)
   @transfers.push(transfer)
