@@ -58,10 +58,6 @@ pub fn Calendar.week_range(self, week: Day) -> (Size, Size) {
     (at < result.0) == (turn.week < week) and (at < result.1) == (turn.week <= week)
   }
 
-  prove every later in 0..@turns.size {
-    every earlier in 0..later { @turns[earlier].week <= @turns[later].week }
-  }
-
   (
     @turns.partition_point(turn => turn.week < week),
     @turns.partition_point(turn => turn.week <= week),

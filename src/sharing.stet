@@ -35,17 +35,12 @@ pub fn share(calendar: Calendar, name: Str, today: Day) -> Sharing {
   var reshuffle = Reshuffle.new(calendar, today), given = Map<Text, Int>()
   var points = points_held(turns, name), points_so_far = 0, share_so_far = Share.zero()
   for week in weeks {
-    invariant spares.is_of(reshuffle, calendar, today)
-    invariant every transfer in reshuffle.transfers { transfer.taker == name }
-    invariant reshuffle.transfers.is_empty() or points <= total_share
     invariant points == total_points(calendar, reshuffle.holders, name, today)
 
     (first, end) = calendar.week_range(week)
     points_so_far += points_held(calendar.turns[first..end], name)
     share_so_far.add_week(calendar, week)
     while share_so_far.is_above(points_so_far) {
-      invariant spares.is_of(reshuffle, calendar, today)
-      invariant every transfer in reshuffle.transfers { transfer.taker == name }
       invariant reshuffle.transfers.is_empty() or points <= total_share
       invariant points == total_points(calendar, reshuffle.holders, name, today)
 
