@@ -19,7 +19,37 @@ Build it with `stet build`, and try it on a copy of [example.txt](example.txt):
     Saved.
 
 Leave out `--today` to use the clock, and add `--dry-run` to look without saving. The exit code is
-1 if a turn is left open, 2 if the file can't be read, understood or saved, and otherwise 0.
+1 if a turn is left open, 2 if the file can't be read, understood or saved or an option is wrong,
+and otherwise 0.
+
+## Evening out the work
+Two options move working turns on request, and you can give one at a time. Each first mends as
+usual, and then only moves spare turns, to someone who can do them. A spare turn works, is worth
+over 0 points, isn't pinned or held in place by a remark, and its week hasn't begun.
+
+**`--share NAME`** gives turns to someone who has too few, such as Fatima, who is new. Her weeks are
+the rows that haven't begun, in which she lives here all seven days, away or not. Her share of one
+is the effort of all its turns, divided by the number of roommates who live here all seven days.
+Week by week, while she's behind, she takes a turn from someone who has more chores that week, so
+long as it doesn't take her above her total share. It comes from whoever has given her the fewest
+points in this run, then whoever holds the most in her weeks, and then from the first column. Favors
+play no part.
+
+    Shared: Kitchen, week of 2027-02-01: Anna -> Fatima
+    Share: Fatima has 7 of 8
+
+**`--pay-back`** works favors off. Someone whose balance owes takes a turn from anyone whose balance
+is due, if it's worth no more than either amount, and the taker doesn't already have more chores
+that week than the holder. The move whose taker has the fewest chores that week comes first, then
+the greatest effort, the earliest date, the first column and the taker who is listed first. Each
+move adds a favor the other way, which offsets the debt. If everyone is then even, all the favors
+are crossed off with `# paid: `. Otherwise every line stays.
+
+    Paid back: Kitchen, week of 2027-02-01: Ben -> Anna
+    Favor: Ben owes Anna 3
+
+**Don't delete a favor that a turn has offset,** whatever the heading above the favors says. If you
+deleted `Anna owes Ben 3` here, the new line would be left, and Ben would owe her 3.
 
 ## The file
 It's UTF-8 text, and its lines can be in any order, as long as a table's heading is above its rows.
@@ -32,7 +62,7 @@ which gives its number and changes nothing.
 | `Anna away 2027-01-11 to 2027-01-15` | Both days are included. For one day, give one date |
 | `Emil moves out 2027-01-31` | His last day. He can move in again later, as after a sublet |
 | `Fatima moves in 2027-02-01` | Her first day |
-| `Anna owes Ben 3` | A favor, in effort points. Delete it once it's been paid back |
+| `Anna owes Ben 3` | A favor, in effort points. Delete it once it's been paid back, unless that was by `--pay-back` |
 | `Balance: …` | The sum of the favors, which each run rewrites. Only a `#` remark can share its line |
 | `# anything` | A remark, which can also follow any of the lines above |
 
@@ -72,7 +102,7 @@ means: `Ben's birthday` holds his turn too.
 [NOTES.md](NOTES.md) has the finer rules.
 
 ## What's proved and what's tested
-**Proved,** for any calendar once it has been read:
+**Proved of mending,** for any calendar once it has been read:
 - Past weeks and pinned turns never change.
 - Every other turn ends up with a roommate who lives here and isn't away on any remaining day of its
   week, or else it's open and there is no such roommate. A turn that's left open keeps its owner.
@@ -94,6 +124,17 @@ means: `Ben's birthday` holds his turn too.
 - Each new favor is for a turn that went from its debtor to its creditor, and is at most its effort.
 - Each person's balance is what they're due less what they owe, and the balances sum to zero.
 
+**Proved of evening out,** for any mended calendar:
+- Only spare turns move, each to someone else who lives here and isn't away that week. The moves
+  that the report is written from list each of those turns once, and no other.
+- Sharing only gives turns to the person named. If it gives any, their points in their weeks end up
+  no higher than their total share. The weeks' shares are added exactly, and then rounded down.
+  Adding up one week's effort and counting its roommates are only tested.
+- Paying back never moves anyone's balance away from zero, or past it. Each turn that it moves gets
+  one favor for its full effort, from its holder to its taker, and there are no others.
+- Paying back only stops when none of the turns that haven't moved fits. Counting someone's chores
+  in a week is only tested.
+
 **Proved of the reader,** when it accepts a file: once a row is split into cells and matched with
 its heading, it has one cell for each column, and a turn is pinned just when its own cell or its
 week's cell shows a pin. Once someone's moving dates are read, each tenancy runs from a move in to
@@ -101,7 +142,8 @@ the next move out, and no move is left out.
 
 **Checked on every run,** before saving. If either check fails, that's a bug in the program, which
 stops with exit code 101 and leaves the file as it was.
-- The new text reads back as the planned turns and favors.
+- The new text reads back as the planned turns and favors. After sharing, the favors are just those
+  that mending left. Favors are only crossed off by `--pay-back`, when every balance is zero.
 - A second reader, which shares none of the first one's code, finds no change in a past or pinned
   cell, and nobody in any other turn who is away or doesn't live here. It can't notice a rule that
   both readers get wrong, or someone who is wrongly taken to be gone.
@@ -114,10 +156,12 @@ stops with exit code 101 and leaves the file as it was.
   row. Only the cells are counted, so a lost bar and an extra one in the same row go unnoticed.
 - That earlier turns choose first, how ties fall, that an open turn goes back to its owner first,
   and how a trade's difference in effort is split into favors.
+- Which turns sharing and paying back choose, that sharing takes all that it should, and that
+  running either again on the same day changes nothing.
 - The wording of the report and the balance line, that remarks and layout survive, and that a second
   run leaves the text alone. Whole files and reports are compared with a plain model's, as they're
   edited and mended over several weeks.
 - That a crash, a full disk or a second run at the same time leaves a whole file.
 
 Ten years of turns take under a second with ordinary trips. If hundreds of those turns have no
-direct swap, the search for chains can take 15 seconds.
+direct swap, the search for chains can take 15 seconds. Paying back 800 turns takes about a second.
