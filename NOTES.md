@@ -56,6 +56,7 @@
 - Deleting an absence doesn't undo its swaps or favors. Only open turns go back.
 - Without `--share`, a newcomer only gets turns that are broken or open.
 - `--share` takes any roommate's name. If they're above their share already, they keep their turns.
+  If it's given twice, the last name counts.
 - Someone who is due points for a turn keeps them if that turn is then shared.
 - In sharing and paying back, someone's chores in a week are all the turns in their name, even
   pinned ones and those worth 0. An open turn is nobody's, whoever had it.
