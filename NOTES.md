@@ -1,11 +1,9 @@
 # Notes
 
 ## Open questions
-- The heading above a file's first favor says "Delete a line once it's been paid back", which is bad
-  advice for a favor that `--pay-back` has offset. Should it be reworded? It stays for now, since a
-  run without the new options has to write what it did before.
-- If someone pays back with a turn, the favors are crossed off, and they then move out before that
-  turn, should their debt come back? For now it doesn't, since a crossed-off line is only a remark.
+- If Ben ticks this week's turn on Tuesday and is away from Friday, should he keep it? For now it's
+  mended as a plain `Ben` would be, and he may owe for it, unless it's pinned. A turn has to count
+  the same with or without a note, and `Ben ✓` isn't told from `Ben on Friday` or `Ben forgot`.
 
 ## Rules that must always hold
 1. Past weeks and pinned turns never change.
@@ -27,6 +25,8 @@
 12. Sharing only gives turns to the person named, never takes them above their share, and changes
     nobody's balance.
 13. Paying back never moves anyone's balance away from zero, or past it.
+14. This week's turn counts the same for its holder, with or without a tick or a note after the name.
+15. Allowing those ticks and notes changes no turn, favor or report of a file that has none.
 
 ## Other rules
 - A week is past once its seventh day is over. In the current week, only today and later days count.
@@ -63,19 +63,24 @@
 - A turn that mending moves, and that sharing or paying back returns, is reported both times. Its
   cell stays as it was typed.
 - Only `--pay-back` crosses favors off, and it counts those of 0 points too. A crossed-off line is a
-  remark, so a leaver has no credit to pass on from it.
+  remark, so a leaver has no credit to pass on from it, and their debt doesn't come back.
+- A new heading above the favors reads `# Favors, in effort points. Delete a line once it's been
+  paid back, unless that was by --pay-back.` One that's already in a file stays as it is.
 - `--pay-back` adds no `Balance:` line to a file that has no favors and gets none.
 - A `!` pins wherever it is in a cell, unless it's inside parentheses. One that ends the cell
   always pins. If a `(` is never closed, as in a sad smiley, any `!` after the first `)` pins.
 - A remark that names `Mei Lin` names `Mei` too, if both are roommates. Names aren't looked for in
   the week's own cell, or in the remark of another turn.
-- A cell's remark stays in the cell when its name changes.
+- A cell's remark stays in the cell when its name changes. A tick or a note is about the old holder,
+  so it's kept with their name as a last remark: `Ben ✓ (oven)` becomes `Clara (oven) (was Ben ✓)`.
 - The file is refused if the `Balance:` line has anything before its `#` but a balance, since that
   would be overwritten. The balance can be out of date, and name someone who isn't listed.
 - So that no line goes unread, the file is refused if one has a break in it other than LF or CR LF.
 - Names ignore case. A name can't contain `| ! ( ) : , #`, a byte-order mark, or the words away,
   moves, owes, open or -.
-- A past or pinned cell can hold any text. Elsewhere, a name that isn't listed is a mistake.
+- A past or pinned cell can hold any text. In the current week, a tick or a note can follow the name
+  that a cell begins with, but not `OPEN`, `OPEN, was Ben` or `-`. Elsewhere, a name that isn't
+  listed is a mistake.
 - Next to a name, letters and digits of any script count, and an accent is part of its letter. The
   apostrophes are `'` and `’`. A typeset hyphen is a hyphen, but a dash (`–`) isn't.
 - Weeks can start on any weekday, but can't overlap. A new heading row can change the chores.
