@@ -48,8 +48,10 @@ are crossed off with `# paid: `. Otherwise every line stays.
     Paid back: Kitchen, week of 2027-02-01: Ben -> Anna
     Favor: Ben owes Anna 3
 
-**Don't delete a favor that a turn has offset,** whatever the heading above the favors says. If you
-deleted `Anna owes Ben 3` here, the new line would be left, and Ben would owe her 3.
+**Don't delete a favor that a turn has offset,** even if an older heading in your file says to. If
+you deleted `Anna owes Ben 3` here, the new line would be left, and Ben would owe her 3.
+
+A debt that was crossed off doesn't come back if its payer moves out before the turn that paid it.
 
 ## The file
 It's UTF-8 text, and its lines can be in any order, as long as a table's heading is above its rows.

@@ -188,7 +188,8 @@ pub fn Household.written(self) -> Text {
   }
 
   if @has_favors_heading {
-    text.add("\n# Favors, in effort points. Delete a line once it's been paid back.\n")
+    text.add("\n# Favors, in effort points. ")
+    text.add("Delete a line once it's been paid back, unless that was by --pay-back.\n")
   }
 
   for debt in @paid { text.add("# paid: {debt.line()}\n") }

@@ -29,7 +29,7 @@ pub fn patch(text: Str, sheet: Sheet, holders: [Holder], new_favors: [Favor] = [
   "{patched}{statements.join(newline)}{newline}"
 }
 
-const favors_heading = "# Favors, in effort points. Delete a line once it's been paid back."
+const favors_heading = "# Favors, in effort points. Delete a line once it's been paid back, unless that was by --pay-back."
 
 // Turns every favor into a remark. `sheet` has to come from `text`.
 pub fn cross_off(text: Str, sheet: Sheet) -> Text {

@@ -63,6 +63,12 @@ test "later favors go above the balance" {
     == "Jörg owes Anna 1\nAnna owes Jörg 3  # Kitchen\nBalance: Anna owes 2, Jörg is due 2 # hi\n# bye\n"
 }
 
+test "a heading that's already there keeps its old wording" {
+  heading = "# Favors, in effort points. Delete a line once it's been paid back.\n"
+  expect with_favors("{heading}Balance: all even\n", [favor])
+    == "{heading}Anna owes Jörg 3  # Kitchen\nBalance: Anna owes 3, Jörg is due 3\n"
+}
+
 test "an indented balance stays indented when a favor goes above it" {
   expect with_favors("  Balance: all even\n", [favor])
     == "  Anna owes Jörg 3  # Kitchen\n  Balance: Anna owes 3, Jörg is due 3\n"

@@ -17,7 +17,7 @@ Anna away 2000-01-01 to 9000-12-31
 | 2001-01-01 | Anna     |
 | 9000-01-06 | Ben      |
 
-# Favors, in effort points. Delete a line once it's been paid back.
+# Favors, in effort points. Delete a line once it's been paid back, unless that was by --pay-back.
 Anna owes Ben 4  # Bath, week of 9000-01-06
 Balance: Anna owes 4, Ben is due 4
 END
