@@ -28,7 +28,7 @@ pub fn check(old_text: Str, new_text: Str, today: Int) {
       new_cell = new_rows[at][column]
       is_chore = 2 <= column < heading.size and heading[column] is not "remarks"
       if is_chore and week is some(first) and today < first + 7 and not is_pinned(row[1], cell) {
-        dates = people.get(unicode.name_key(content(new_cell))) else continue
+        dates = holder_dates(people, new_cell) else continue
         for day in max(first, today)..first + 7 {
           if dates.is_gone_on(day) { fail Objection.holder_is_gone }
         }
@@ -49,6 +49,27 @@ fn rows_in(text: Str) -> List<List<Str>> {
 }
 
 fn content(cell: Str) -> Text { unicode.words(cell.cut('(').0.replace("!", " ")).join(" ") }
+
+// Returns the dates of the longest name that a cell begins with, since a tick or a note may follow.
+fn holder_dates(people: Map<Text, Dates>, cell: Str) -> read Dates? {
+  key = unicode.name_key(content(cell))
+  var longest: Text? = none
+  for name, _ in people {
+    rest = key.strip_prefix(name) else continue
+    if rest.chars.first() is some(next) and continues_name(next) { continue }
+    if name.size >= (longest?.size else 0) { longest = name }
+  }
+
+  people.get(try longest)
+}
+
+fn continues_name(c: Char) -> Bool {
+  if unicode.is_letter(c) or unicode.is_digit(c) { return true }
+  match unicode.category(c) {
+    :nonspacing_mark | :spacing_mark => not unicode.is_default_ignorable(c)
+    else => "-\u{2010}\u{2011}'’".chars.has(c)
+  }
+}
 
 fn is_pinned(week_cell: Str, own_cell: Str) -> Bool { has_pin(week_cell) or has_pin(own_cell) }
 
@@ -77,6 +98,7 @@ fn dates_in(text: Str) -> Map<Text, Dates> {
   for line in trimmed_lines(text) {
     if line.starts_with("|") { continue }
     words = unicode.words(line.cut('#').0)
+    for key in listed_keys(words.join(" ")) { _ = people.get_or_insert(key, Dates {}) }
     verb_at = words.find_where(word => word is "away" | "moves") else continue
     days = words[verb_at..].filter_map(word => day_in(word))
     first = days.first() else fail Objection.unreadable_date
@@ -89,6 +111,13 @@ fn dates_in(text: Str) -> Map<Text, Dates> {
   }
 
   people
+}
+
+// Returns the keys of the names that a statement lists as roommates, if any.
+fn listed_keys(statement: Str) -> List<Text> {
+  (label, some(names)) = statement.cut(':') else return []
+  if label.trim().lower_ascii() != "roommates" { return [] }
+  names.split(',').filter(name => not name.is_blank()).map(name => unicode.name_key(name))
 }
 
 fn Dates.is_gone_on(self, day: Int) -> Bool {
