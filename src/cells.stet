@@ -76,10 +76,15 @@ fn holder_text(holder: Holder) -> Text {
 }
 
 // Returns an unpinned cell with a new holder and the same remark, padded to `width` if it fits.
-pub fn rewrite(text: Str, holder: Holder, width: Int) -> Text {
+// A tick or a note is about the old holder, so it's kept with their name, as another remark.
+pub fn rewrite(text: Str, holder: Holder, width: Int, has_note: Bool) -> Text {
   indent = unicode.split_prefix_where(text, c => c.is_space()).0
-  remark = if parse(text).remark is some(words) { " ({words}" } else { "" }
-  filled = "{indent}{holder_text(holder)}{remark}"
+  cell = parse(text)
+  remark = if cell.remark is some(words) { " ({words}" } else { "" }
+
+  // This goes last, since its ) could turn a ! in an unclosed remark into a pin.
+  note = if has_note { " (was {cell.content})" } else { "" }
+  filled = "{indent}{holder_text(holder)}{remark}{note}"
   margin = text[text.trim_end().size..]
   if margin.has('\t') { return filled + margin }  // Tabs already line the cell up.
   unicode.pad_end(filled + margin.first_bytes(1), width)

@@ -20,3 +20,14 @@ test "a cell holds a person, an open turn or nothing" {
   expect holder_in("OPEN, was anna (help)") == :open("Anna")
   expect holder_in(each("", " - ", "(holidays)")) is none
 }
+
+test "keeping a note never pins a cell, however its parentheses fall" {
+  var texts: List<Text> = ["Ben ✓"]
+  for _ in 0..6 {
+    texts = texts.flat_map(text => ["(", ")", "!", "x"].map(mark => "{text}{mark}"))
+    for text in texts.filter(text => not parse(text).is_pinned) {
+      rewritten = rewrite(text, :person("Anna"), 0, has_note: true)
+      expect not parse(rewritten).is_pinned and holder_in(rewritten) == :person("Anna")
+    }
+  }
+}

@@ -25,10 +25,10 @@ fn with_plan(text: Str, scene: fn()) {
 
 fn success(lines: [Text]) -> CommandResult { CommandResult { stdout: "{lines.join("\n")}\n" } }
 
-fn check_refused(text: Str, message: Str) {
+fn check_refused(text: Str, message: Str, arguments: Str = command) {
   with_plan(text, () => {
     stderr = "mend-chores: plan:{message}\n"
-    expect run_command(command) == CommandResult { exit_code: 2, stderr }
+    expect run_command(arguments) == CommandResult { exit_code: 2, stderr }
     expect read_file("plan") == text
   })
 }
@@ -203,9 +203,140 @@ test "a pinned turn that's ticked off is reported as its roommate's" with scenar
   })
 }
 
-test "a tick is refused in a turn that could still change" with scenarios {
+test "this week's turn can be ticked off, from its first day to its seventh" with scenarios {
   text = "Roommates: Anna, Ben\n| Week | Kitchen (3) |\n| 2027-01-04 | Ben ✓ |\n"
-  check_refused(text, "3: 'Ben ✓' isn't listed after 'Roommates:'")
+  with_plan(text, () => {
+    stderr = "mend-chores: plan:3: 'Ben ✓' isn't listed after 'Roommates:'\n"
+    expect run_command("plan --today 2027-01-03") == CommandResult { exit_code: 2, stderr }
+    for day in 4..=10 {
+      outcome = run_command("plan --today 2027-01-{day.zero_pad(2)}")
+      expect outcome == success(["Nothing to change."])
+    }
+
+    expect read_file("plan") == text
+  })
+}
+
+test "this week's ticked turns count toward who has done the least" with scenarios {
+  text = """
+    Roommates: Anna, Ben, Clara
+    Anna away 2027-01-08 to 2027-01-10
+    | Week | Kitchen (3) | Bathroom (4) | Trash (1) |
+    | 2027-01-04 | Ben ✓ | Anna | Clara on Friday |
+
+    """
+  with_plan(text, () => {
+    expect run_command(command) == success([
+      "Handed over: Bathroom, week of 2027-01-04: Anna -> Clara",
+      "Favor: Anna owes Clara 4",
+      "Balance: Anna owes 4, Clara is due 4",
+      "Saved.",
+    ])
+    expect read_file("plan") is some(mended)
+      and mended.starts_with(text.replace("| Anna |", "| Clara |"))
+  })
+}
+
+test "this week's turn counts for the longest whole name that it begins with" with scenarios {
+  text = """
+    Roommates: Anna, Mei Lin, Ben, Mei
+    Anna away 2027-01-11 to 2027-01-17
+    | Week | Kitchen (3) | Trash (1) |
+    | 2027-01-04 | mei lin✓ | Ben + Mei |
+    | 2027-01-11 | Anna | - |
+
+    """
+  with_plan(text, () => {
+    expect run_command("plan --today 2027-01-04") == success([
+      "Handed over: Kitchen, week of 2027-01-11: Anna -> Mei",
+      "Favor: Anna owes Mei 3",
+      "Balance: Anna owes 3, Mei is due 3",
+      "Saved.",
+    ])
+  })
+}
+
+test "a debt can be paid back while this week's turn has a note" with scenarios {
+  text = """
+    Roommates: Anna, Ben
+    | Week | Kitchen (3) |
+    | 2027-01-04 | Ben done |
+    | 2027-01-11 | Ben |
+    Anna owes Ben 3
+
+    """
+  with_plan(text, () => {
+    expect run_command("plan --today 2027-01-10 --pay-back") == success([
+      "Paid back: Kitchen, week of 2027-01-11: Ben -> Anna",
+      "Favor: Ben owes Anna 3",
+      "Crossed off: 2",
+      "Balance: all even",
+      "Saved.",
+    ])
+  })
+}
+
+test "turns can be shared while this week's is ticked off" with scenarios {
+  text = """
+    Roommates: Anna, Fatima
+    | Week | Kitchen (3) |
+    | 2027-01-04 | Fatima ✓ |
+    | 2027-01-11 | Anna |
+    | 2027-01-18 | Anna |
+
+    """
+  with_plan(text, () => {
+    expect run_command("{command} --share Fatima") == success([
+      "Shared: Kitchen, week of 2027-01-11: Anna -> Fatima",
+      "Share: Fatima has 3 of 3",
+      "Saved.",
+    ])
+  })
+}
+
+test "a tick is refused in a week that hasn't begun" with scenarios {
+  text = """
+    Roommates: Anna, Ben
+    | Week | Kitchen (3) |
+    | 2027-01-04 | Anna ✓ |
+    | 2027-01-11 | Ben ✓ |
+
+    """
+  today = each("2027-01-06", "2027-01-10")
+  check_refused(text, "4: 'Ben ✓' isn't listed after 'Roommates:'", "plan --today {today}")
+}
+
+test "a cell that's nobody's is refused in the current week" with scenarios {
+  cell = each("Benno", "Ben's mum", "Ben-Luca", "✓ Ben", "OPEN ✓", "- ✓")
+  text = """
+    Roommates: Anna, Ben
+    | Week | Kitchen (3) | Trash (1) |
+    | 2027-01-04 | Anna ✓ | {cell} |
+
+    """
+  check_refused(text, "3: '{cell}' isn't listed after 'Roommates:'")
+}
+
+test "a turn with a note is mended if its holder is away, and the note is kept" with scenarios {
+  text = """
+    Roommates: Anna, Ben
+    Ben away 2027-01-08
+    | Week | Kitchen (3) |
+    | 2027-01-04 | Ben on Friday |
+
+    """
+  with_plan(text, () => {
+    balance = "Balance: Ben owes 3, Anna is due 3"
+    expect run_command(command) == success([
+      "Handed over: Kitchen, week of 2027-01-04: Ben -> Anna",
+      "Favor: Ben owes Anna 3",
+      balance,
+      "Saved.",
+    ])
+    expect read_file("plan") is some(mended)
+      and mended.starts_with(text.replace("Ben on Friday", "Anna (was Ben on Friday)"))
+    expect run_command(command) == success([balance, "Nothing to change."])
+  })
 }
 
 test "a row that has lost a bar is refused" with scenarios {

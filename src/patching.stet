@@ -63,6 +63,6 @@ fn patch_row(line: Str, place: Place, was: Holder, holder: Holder) -> Text {
 
   // The mark for an open turn is long, so it may have pushed the rest of its row out of line.
   if was is :open(_) { width = min(width, place.heading_width) }
-  parts[place.part] = cells.rewrite(parts[place.part], holder, width)
+  parts[place.part] = cells.rewrite(parts[place.part], holder, width, place.has_note)
   parts.join("|") + line[row.size..]
 }

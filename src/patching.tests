@@ -26,6 +26,14 @@ test "a remark in the cell is kept" {
     == "| 4.1.2027 | Jörg (oven (!) too) | |"
 }
 
+test "a tick or a note is kept with the name that it followed" {
+  expect patched("| 1.1.1970 | anna✓ (oven) | |", :person("Jörg"))
+    == "| 1.1.1970 | Jörg (oven) (was anna✓) | |"
+  open = patched("| 1.1.1970 | Anna done | |", :open("Anna"))
+  expect open == "| 1.1.1970 | OPEN, was Anna (was Anna done) | |"
+  expect patched(open, :person("Jörg")) == "| 1.1.1970 | Jörg (was Anna done) | |"
+}
+
 test "an open turn makes room for its mark, and gives it back" {
   closed = "| 4.1.2027 | Anna        | hi |"
   open = "| 4.1.2027 | OPEN, was Anna | hi |"

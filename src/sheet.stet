@@ -8,7 +8,8 @@ import ./statements { BalancePlace, Statements }
 import ./syntax { Line, Mistake, leading_name, names_in }
 
 // Where a turn is written: the index of its line, and of its cell among the parts between bars.
-pub data Place { line: Size, part: Size, heading_width: Int }
+// `has_note` says that the turn could change, and has a tick or a note that would have to be kept.
+pub data Place { line: Size, part: Size, heading_width: Int, has_note: Bool = false }
 
 // `places` has an item for each of the calendar's turns, and `favor_lines` for each favor.
 pub data Sheet {
@@ -30,7 +31,8 @@ data Row { line_number: Int, week: Day, turns: List<(Turn, Place)> }
 
 const rule_characters = ascii_set("|-=:+ \t")
 
-// The date matters because a turn that can't change any more may name anyone.
+// The date matters because a turn that can't change any more may name anyone, and this week's may
+// have a tick or a note.
 pub fn read(text: Str, today: Day) -> Sheet {
   var table_lines = List<Line>(), other_lines = List<Line>()
   for at, written in text.trim_prefix("\u{feff}").lines() {
@@ -138,15 +140,21 @@ fn read_row(line: Line, texts: [Str], columns: [Column], roommates: Roommates, t
     is_pinned = cell.is_pinned or week_cell.is_pinned
     has_remark = cell.remark is not none
     var turn = Turn { week, chore, effort, holder, is_pinned, has_remark, named_in_row }
+    var place = Place { line: line.number - 1, part: at + 2, heading_width }
     if holder.owner() is some(typed) and not roommates.has(typed) {
-      // A mistyped name mustn't cost someone their turn, and mending a cell would erase a tick.
-      if not turn.is_fixed(today) { fail line.unknown_name(typed) }
-      if holder is :person(_) and leading_name(roommates, typed) is some(name) {
-        turn.holder = :person(name)
+      leading = if holder is :person(_) { leading_name(roommates, typed) } else { none }
+      if leading is some(name) { turn.holder = :person(name) }
+      if not turn.is_fixed(today) {
+        // A mistyped name mustn't cost someone their turn.
+        if leading is none or today < week { fail line.unknown_name(typed) }
+
+        // If the turn has to be mended, its note is kept as a remark, and reads back as one.
+        place.has_note = true
+        turn.has_remark = true
       }
     }
 
-    turns.push((turn, Place { line: line.number - 1, part: at + 2, heading_width }))
+    turns.push((turn, place))
   }
 
   Row { line_number: line.number, week, turns }

@@ -55,6 +55,13 @@ test "only a past or pinned turn can name someone who isn't listed" {
   }
 }
 
+test "an open turn can't have a tick after its owner's name" {
+  expect with_rows("| 1970-01-12 | OPEN, was Ben ✓ | | |") fails Mistake {
+    line_number: 3,
+    message: "'Ben ✓' isn't listed after 'Roommates:'",
+  }
+}
+
 test "a table that could be misread is refused" {
   expect mistake_in("") == "1: {needs_heading}"
   expect mistake_in("\n| 1970-01-12 | - |") == "2: {needs_heading}"
