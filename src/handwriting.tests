@@ -57,7 +57,7 @@ fn typed_cell(edit rng: Rng, content: Str, is_pinned: Bool, has_remark: Bool) ->
   margin(edit rng) + one_of(edit rng, forms) + margin(edit rng)
 }
 
-// What may follow the name in a past or pinned cell.
+// What may follow the name in a cell that's pinned, or whose week has begun.
 const notes: List<Text> = [
   "",
   "",
@@ -77,7 +77,11 @@ fn typed_holder(edit rng: Rng, cell: Cell, is_fixed: Bool) -> Text {
   who = cell.owner else return if cell.is_open { open } else { one_of(edit rng, ["-", ""]) }
   name = typed_name(edit rng, who)
   if cell.is_open { return "{open},{margin(edit rng)}was {name}" }
-  if not is_fixed { return name }
+  if not is_fixed {
+    if cell.note.is_empty() { return name }
+    return name + one_of(edit rng, notes.filter(note => not note.is_empty()))
+  }
+
   pin = if cell.is_pinned and rng.chance(0.3) { "!" } else { "" }
   name + pin + one_of(edit rng, notes)
 }
@@ -173,13 +177,14 @@ fn check_reading(text: Str, house: Household) {
   for at in 0..cell_count {
     cell = house.cells[at]
     if not cell.is_turn() { continue }
+    may_keep_note = not (cell.note.is_empty() or house.is_past(at) or house.is_pinned(at))
     expected.push(calendar.Turn {
       week: monday + first_day(at),
       chore: chores[at % 3],
       effort: house.effort(at),
       holder: holder_of(cell),
       is_pinned: house.is_pinned(at),
-      has_remark: cell.has_remark,
+      has_remark: cell.has_remark or may_keep_note or not cell.kept_note.is_empty(),
       named_in_row: house.named[at / 3].map(who => copy names[who]),
     })
   }
@@ -255,6 +260,17 @@ test "a past or pinned turn that only resembles a name is nobody's" (seed: u64) 
     for content in [name + ending, "not {name}"] {
       expect fixed_holder(edit rng, content) == :person(content)
     }
+  }
+}
+
+test "this week's turn is mended just when the whole name that it begins with is away" (seed: u64) {
+  var rng = random.new(seed)
+  name = one_of(edit rng, similar_names)
+  for away in similar_names {
+    content = respelled(edit rng, name) + one_of(edit rng, notes)
+    row = "| 4.1.2027 |{typed_cell(edit rng, content, false, rng.chance(0.3))}|"
+    text = "{listing(edit rng)}{away} away 10.1.2027\n| Week | Bath (4) |\n{row}"
+    expect revise(text, monday + rng.below(7)).is_changed == (away == name)
   }
 }
 

@@ -39,8 +39,36 @@ test "the drawn households call for every kind of mend" {
   expect kinds.filter(kind => report.count(line => line.starts_with(kind)) < 10).is_empty()
 }
 
+test "a run's report is the same without the ticks and notes, even where their turns are mended" {
+  var kept = 0
+  for seed in 0..200 {
+    var rng = random.new(u64(seed))
+    house = household.draw(edit rng)
+    plain = Household {
+      ..house,
+      cells: house.cells.map(cell => household.Cell { ..cell, note: "" }),
+    }
+
+    request: Request = if rng.chance(0.3) { :only_mend } else { draw_request(edit rng) }
+    noted = revise(house.written(), monday + house.today, request)
+    expect noted.report == revise(plain.written(), monday + house.today, request).report
+    kept += noted.text.count("(was ")
+  }
+
+  expect kept >= 10
+}
+
 // What roommates do to the file between two runs.
-type Edit = add_trip | cancel_trip | pin_turn | pin_week | move | retype_cell | remark | pay_back
+type Edit =
+  | add_trip
+  | cancel_trip
+  | pin_turn
+  | pin_week
+  | move
+  | retype_cell
+  | remark
+  | tick
+  | pay_back
 
 fn apply(edit house: Household, change: Edit, edit rng: Rng) {
   at = rng.below(cell_count)
@@ -52,6 +80,7 @@ fn apply(edit house: Household, change: Edit, edit rng: Rng) {
     :move => house.moves.push(house.draw_move(edit rng))
     :retype_cell => house.cells[at] = household.draw_cell(edit rng)
     :remark => house.named[at / 3] = household.draw_named(edit rng)
+    :tick => house.draw_notes(edit rng)
     :pay_back => if house.debts.size > 0 { house.debts.remove(rng.below(house.debts.size)) }
   }
 }

@@ -20,7 +20,15 @@ pub fn first_day(at: Int) -> Int { at / 3 * 7 }
 pub fn label(at: Int) -> Text { "{chores[at % 3]}, week of {date(first_day(at))}" }
 
 // A cell with no owner that isn't open has no turn.
-pub data Cell { owner: Int?, is_open: Bool, is_pinned: Bool, has_remark: Bool }
+pub data Cell {
+  owner: Int?,
+  is_open: Bool,
+  is_pinned: Bool,
+  has_remark: Bool,
+  note: Text = "",       // What follows the holder's name.
+  kept_note: Text = "",  // The remark that an earlier holder's note has become.
+}
+
 pub data Trip { who: Int, first: Int, last: Int }
 pub data Move { who: Int, day: Int, is_in: Bool }
 
@@ -117,6 +125,18 @@ fn Household.draw_debt(self, edit rng: Rng) -> Debt {
   Debt { debtor, creditor, points, at: if rng.chance(0.8) { at } else { none } }
 }
 
+// Puts a tick or a note on some of the turns whose weeks have begun.
+pub fn Household.draw_notes(edit self, edit rng: Rng) {
+  notes: List<Text> = ["✓", " ✓", " on Friday", " + Clara"]
+  for at in 0..cell_count {
+    if @today < first_day(at) or rng.chance(0.5) { continue }
+    edit cell = @cells[at]
+    if cell.owner is none or cell.is_open { continue }
+    cell.note = notes[rng.below(notes.size)]
+    cell.kept_note = ""
+  }
+}
+
 // Random trips seldom call for a chain. Here only one person can cover an early week, and they have
 // no turns to swap with another, apart from those during that other's long trip.
 fn Household.draw_holidays(edit self, edit rng: Rng) {
@@ -148,6 +168,7 @@ pub fn draw(edit rng: Rng) -> Household {
 
   for _ in 0..rng.below(7) { house.debts.push(house.draw_debt(edit rng)) }
   for _ in 0..week_count { house.named.push(draw_named(edit rng)) }
+  house.draw_notes(edit rng)
   house
 }
 
@@ -162,7 +183,7 @@ pub fn Debt.line(self) -> Text {
 }
 
 // Every cell is wide enough for whatever is put in it.
-fn padded(text: Str) -> Text { " {text.pad_end(30)}|" }
+fn padded(text: Str) -> Text { " {text.pad_end(60)}|" }
 
 pub fn Household.written(self) -> Text {
   var text = "# Ours!\nRoommates: {names.join(", ")}\n"
@@ -181,7 +202,8 @@ pub fn Household.written(self) -> Text {
     text.add("| {date(7 * week)}{if is_pinned { "!" } else { "" }} |")
     for cell in @cells[3 * week..3 * week + 3] {
       pin = if cell.is_pinned { "!" } else { "" }
-      text.add(padded(cell.holder_text() + pin + if cell.has_remark { " (deal!)" } else { "" }))
+      remark = if cell.has_remark { " (deal!)" } else { "" }
+      text.add(padded("{cell.holder_text()}{cell.note}{pin}{remark}{cell.kept_note}"))
     }
 
     text.add(" ask {@named[week].map(who => "{names[who]} or ").join("")}Benno! |\n")

@@ -99,6 +99,14 @@ pub fn net_due(debts: [Debt], who: Int) -> Int {
     - debts.filter(debt => debt.debtor == who).sum(debt => debt.points)
 }
 
+// This is all that the model does with a tick or a note, so they count for nothing in its choices.
+fn Run.keep_note(edit self, at: Int) {
+  edit cell = @house.cells[at]
+  if cell.note.is_empty() { return }
+  cell.kept_note = " (was {cell.holder_text()}{cell.note})"
+  cell.note = ""
+}
+
 fn Run.give(edit self, heading: Str, at: Int, taker: Int, points: Int) {
   cell = @house.cells[at]
   giver = if cell.is_open { "OPEN" } else { cell.holder_text() }
@@ -107,6 +115,7 @@ fn Run.give(edit self, heading: Str, at: Int, taker: Int, points: Int) {
     @house.debts.push(Debt { debtor, creditor: taker, points, at })
   }
 
+  @keep_note(at)
   @house.cells[at].owner = taker
   @house.cells[at].is_open = false
   @moved.push(at)
@@ -126,6 +135,7 @@ fn Run.hand_over(edit self, at: Int) {
   least =
     free.min_by(who => (points_per_420_weeks(@house, who, at), chores_that_week(@house, who, at)))
   taker = least else {
+    @keep_note(at)
     @house.cells[at].is_open = true
     return
   }
