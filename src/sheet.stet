@@ -120,6 +120,7 @@ fn read_heading(line: Line, texts: [Str]) -> List<Column> {
 // `texts` begins with the week's own cell, which `columns` leaves out.
 fn read_row(line: Line, texts: [Str], columns: [Column], roommates: Roommates, today: Day) -> Row {
   claim if succeeds { keeps_pins(result.turns, texts) }
+  claim if succeeds { catches_typos(result.turns, texts, roommates, today) }
 
   // Each column has one cell, and no cell is left over.
   claim if succeeds { texts.size - 1 == columns.size }
@@ -175,5 +176,23 @@ spec fn keeps_pins(turns: [(Turn, Place)], texts: [Str]) -> Bool {
   every (turn, place) in turns {
     2 <= place.part <= texts.size
       and turn.is_pinned == (cells.shows_pin(texts[0]) or cells.shows_pin(texts[place.part - 1]))
+  }
+}
+
+// Whether each turn that could change names a roommate or nobody. Until its week begins, that name
+// has to be all that its cell says, apart from a remark.
+spec fn catches_typos(
+  turns: [(Turn, Place)],
+  texts: [Str],
+  roommates: Roommates,
+  today: Day,
+) -> Bool {
+  every (turn, place) in turns {
+    if not turn.is_pinned and today < turn.week + 7 and turn.holder.owner() is some(name) {
+      roommates.has(name)
+        and 2 <= place.part <= texts.size
+        and (turn.week <= today
+          or cells.parse(texts[place.part - 1]).holder(roommates) == turn.holder)
+    }
   }
 }
