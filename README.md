@@ -89,12 +89,16 @@ One day away frees you for the whole week. If you'll do the chore anyway, or hav
 If you were due points for taking a turn, and it then stays open, that favor isn't canceled. Delete
 its line by hand.
 
-You can tick off a past or pinned turn. Its cell counts for the roommate whose name it begins with,
-in any case, unless a letter, a digit, a hyphen or an apostrophe comes straight after the name. If
-several names fit, the longest wins. So `Ben✓` and `Ben! done` are Ben's, and `Benno`, `Ben's mum`
-and `✓ Ben` are nobody's. The rest of the cell isn't understood, so `Ben + Clara` and even
-`Ben forgot` give Ben all the points. In any other cell `Ben ✓` is refused, so to tick off this
-week's turn, pin it too.
+You can put a tick or a note on this week's turn, and on any past or pinned one. Its cell counts for
+the roommate whose name it begins with, in any case, unless a letter, a digit, a hyphen or an
+apostrophe comes straight after the name. If several names fit, the longest wins. So `Ben✓` and
+`Ben on Friday` are Ben's, and `Benno`, `Ben's mum`, `✓ Ben` and `OPEN ✓` are nobody's. The rest of
+the cell isn't understood, so `Ben + Clara` and even `Ben forgot` give Ben all the points. To catch
+typing mistakes, an unpinned cell is refused in the current week if it's nobody's like those, and
+in a week that hasn't begun if it has a tick or a note outside parentheses.
+
+`Ben ✓` counts just as `Ben` does, so the turn is still mended if he's away on a day that's left of
+this week. Its cell then becomes, say, `Clara (was Ben ✓)`.
 
 A turn whose holder is named in its row's `Remarks` stays put while it works, and the row's
 other turns are free to move. A name counts in any case, where no letter or digit touches it, so
@@ -139,8 +143,9 @@ means: `Ben's birthday` holds his turn too.
 
 **Proved of the reader,** when it accepts a file: once a row is split into cells and matched with
 its heading, it has one cell for each column, and a turn is pinned just when its own cell or its
-week's cell shows a pin. Once someone's moving dates are read, each tenancy runs from a move in to
-the next move out, and no move is left out.
+week's cell shows a pin. A turn that isn't past or pinned never belongs to an unlisted name. Once
+someone's moving dates are read, each tenancy runs from a move in to the next move out, and no move
+is left out.
 
 **Checked on every run,** before saving. If either check fails, that's a bug in the program, which
 stops with exit code 101 and leaves the file as it was.
@@ -154,6 +159,8 @@ stops with exit code 101 and leaves the file as it was.
 - Reading lines, names, dates and today's date, that no turn is skipped, and that a good file is
   accepted. Generated households are typed in many ways, and have to read back as they were meant.
   That includes whose turn a ticked cell is, and whom a row's remarks name.
+- That a tick or a note on this week's turn makes no difference to the report, and is kept if the
+  turn is mended.
 - That a lost or extra bar, or a column that's only in the heading, gets the file refused at that
   row. Only the cells are counted, so a lost bar and an extra one in the same row go unnoticed.
 - That earlier turns choose first, how ties fall, that an open turn goes back to its owner first,
