@@ -118,7 +118,8 @@ means: `Ben's birthday` holds his turn too.
 - The steps that the report is written from list each turn that went to a new person, once, with
   that person, and no other turn. Turns that are left open are reported apart from the steps.
 - A chain is only made when no swap is left, and a handover only when neither is left. That's among
-  the turns that haven't moved yet, so other choices might have allowed more swaps.
+  the turns that haven't moved yet, so other choices might have allowed more swaps. A plain `OPEN`,
+  or a turn from outside its owner's tenancy, is handed over without looking for either.
 - The search for a turn's swap or chain finds one that no other beats, by the order in NOTES.md.
 - The search for who has done the least finds someone whom no free roommate beats on points per
   week. The points are proved to be those of the turns in their name. Counting the weeks is only
@@ -126,9 +127,11 @@ means: `Ben's birthday` holds his turn too.
 - If every turn that could change either works, or is open with nobody to do it, none moves. Every
   run leaves the turns that way.
 - Each person's new favors come to the effort that they took on for others, less what others took on
-  for them. A turn from outside its owner's tenancy counts only for the credit that they had for it.
+  for them. A plain `OPEN` earns nothing. A turn from outside its owner's tenancy counts only for
+  the credit that they had for it, which is only found while that favor's remark is left as it was.
 - Each new favor is for a turn that went from its debtor to its creditor, and is at most its effort.
 - Each person's balance is what they're due less what they owe, and the balances sum to zero.
+  Writing them on the `Balance:` line is only tested.
 
 **Proved of evening out,** for any mended calendar:
 - Only spare turns move, each to someone else who lives here and isn't away that week. The moves
@@ -141,11 +144,17 @@ means: `Ben's birthday` holds his turn too.
 - Paying back only stops when none of the turns that haven't moved fits. Counting someone's chores
   in a week is only tested.
 
-**Proved of the reader,** when it accepts a file: once a row is split into cells and matched with
-its heading, it has one cell for each column, and a turn is pinned just when its own cell or its
-week's cell shows a pin. A turn that isn't past or pinned never belongs to an unlisted name. Once
-someone's moving dates are read, each tenancy runs from a move in to the next move out, and no move
-is left out.
+**Proved of the reader,** when it accepts a file:
+- Once a row is split into cells and matched with its heading, it has one cell for each column.
+- A turn is pinned just when its own cell or its week's cell has a `!` that ends the cell or is
+  outside parentheses. A smiley counts as a parenthesis, so after one, a `!` in a remark can pin.
+- A turn that isn't past or pinned never belongs to an unlisted name.
+- Once someone's moving dates are read, each tenancy runs from a move in to the next move out, and
+  no move is left out.
+
+Finding the turns in the table isn't proved, and no proof or check here covers one that's missed.
+A cell that begins with a remark, such as `(for Anna) Ben`, is read as no turn, so put the name
+first.
 
 **Checked on every run,** before saving. If either check fails, that's a bug in the program, which
 stops with exit code 101 and leaves the file as it was.
@@ -156,9 +165,9 @@ stops with exit code 101 and leaves the file as it was.
   both readers get wrong, or someone who is wrongly taken to be gone.
 
 **Only tested:**
-- Reading lines, names, dates and today's date, that no turn is skipped, and that a good file is
-  accepted. Generated households are typed in many ways, and have to read back as they were meant.
-  That includes whose turn a ticked cell is, and whom a row's remarks name.
+- Reading lines, names, dates and today's date, finding the turns, and that a good file is accepted.
+  Generated households are typed in many ways, and have to read back as they were meant. That
+  includes whose turn a ticked cell is, and whom a row's remarks name.
 - That a tick or a note on this week's turn makes no difference to the report, and is kept if the
   turn is mended.
 - That a lost or extra bar, or a column that's only in the heading, gets the file refused at that
