@@ -152,7 +152,7 @@ means: `Ben's birthday` holds his turn too.
 - Once someone's moving dates are read, each tenancy runs from a move in to the next move out, and
   no move is left out.
 
-Finding the turns in the table isn't proved, and no proof or check here covers one that's missed.
+Finding the turns in the table is only tested, and the proofs say nothing of one that's missed.
 A cell that begins with a remark, such as `(for Anna) Ben`, is read as no turn, so put the name
 first.
 
