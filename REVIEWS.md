@@ -57,3 +57,62 @@ These follow the rules as they're written. I saw each one, and each could hurt s
 - **A pinned `OPEN! help` isn't counted as open.** The report says that it "isn't a roommate", and
   the exit code is 0.
 - **Saving breaks a hard link.** The file's other name keeps the old calendar.
+
+## 2027-01-07, at 5001716
+A second look, where the first review didn't. I read all the code, and tried these on the built
+program:
+- About 80 odd names, headings, absences, favors, rows and line endings, and odd options, time
+  zones and file names.
+- 3,000 histories of ten runs each, some with `--pay-back`, in which trips were added and deleted and
+  people moved out. Until someone left, each balance was just the effort gained or lost. Dry runs
+  matched real ones.
+- 60,000 damaged copies of one file, including ones cut short. None caused a panic, no refused file
+  changed, and a second run changed nothing.
+- 300 runs killed at random moments, an edit during a run, and a save that hit a size limit. Nothing
+  was lost. I didn't try a file that several user accounts share.
+- Calendars built to need chains. Two years took under 0.1 s, and ten years up to 7 s.
+
+### Bugs
+I found one, which is unlikely to come up. The four above are still open.
+
+1. **An invisible character counts as a roommate, and is given turns.**
+   - Input, with `--today 2027-01-06`. `<U+200B>` is a zero-width space, as pasted text can have.
+     The left-to-right mark U+200E does the same.
+
+         Roommates: Anna, Ben,<U+200B>
+         Anna away 2027-01-11
+         | Week | Kitchen (3) |
+         | 2027-01-04 | Ben |
+         | 2027-01-11 | Anna |
+
+   - Right: Ben gets the turn, as he does when nothing follows the comma, or else line 1 is refused.
+     He's the only one at home, and NOTES.md's rule 3 says that no turn is dropped.
+   - Seen: `Handed over: Kitchen, week of 2027-01-11: Anna -> `, `Anna owes  3` and exit code 0. The
+     cell now looks empty, which means no turn, so nobody does the chore.
+
+### For the owner to decide
+These follow the rules as they're written, and I saw each one. The likeliest come first.
+- **A wrong year passes without a word.** In example.txt, type Anna's trip or the row of 2027-01-11
+  with 2026, as one does in January. She keeps the bathroom while she's in Lisbon. With
+  `Emil moves out 2026-01-31`, his trash turn goes to Anna for no favor, and correcting the date
+  doesn't bring it back. Only the report says whose it was.
+- **What a leaver owes depends on when the move is typed.** Anna is away on 11 January, and moves out
+  on the 31st. Typed together, Ben gets her turn and she owes 3. If the trip was mended first, by a
+  swap for his turn in February, she does neither turn and owes nothing. The other way round, she
+  keeps a debt for a February trip that was mended before she gave notice.
+- **An uneven swap also leaves a leaver with credit.** NOTES.md only warns of an even one. Ben is due
+  3 for Anna's kitchen, swaps it for Clara's later bathroom (4), and moves out before that. He does
+  neither, and is still due 3. Anna gets the bathroom, and only 1 point for it.
+- **With two newcomers, the second `--share` takes from the first.** Anna, Ben and Clara rotate chores
+  of 3, 4 and 1 points for 26 weeks. `--share Fatima` gives her 41 of 41, and `--share Greta` then
+  cuts her to 31, while Ben and Clara keep 47. Running `--share Fatima` again puts it right.
+- **A German remark doesn't hold a turn.** `Ben's swap` in a row's Remarks keeps Ben's turn in place,
+  but with `Bens Tausch` it's swapped away.
+- **A balance that's typed by hand is erased.** With no favor lines, as when old debts are brought
+  over from paper, `Balance: Anna owes 5, Ben is due 5` is saved as `Balance: all even`.
+- **Taking a leaver off the list can give their points to someone else.** Once Mei Lin is deleted, her
+  past turns count for Mei, and a handover that was Mei's goes to Ben.
+- **A lost bar and an extra one hide a turn,** as README.md warns. Under two chores and Remarks,
+  `| 2027-01-11 | Ben (early) Anna | | |` gives `Nothing to change.` though Anna is away.
+- **Exit code 101 doesn't always mean that the file is as it was.** If the report can't be written, as
+  with `> /dev/full`, the calendar has been saved already, and a second run doesn't list the swaps.
