@@ -602,3 +602,76 @@ test "a debt is only paid back once if two runs ask at the same time" with scena
   pay_back = "{command} --pay-back"
   with_plan(before + "Ben owes Clara 3\n", () => check_concurrent(pay_back, pay_back))
 }
+
+// Ben is away from Friday until the end of next week. The row is on line 4.
+fn with_row(row: Str) -> Text {
+  "Roommates: Anna, Ben\nBen away 2027-01-08 to 2027-01-17\n| Week | Kitchen (3) |\n{row}\n"
+}
+
+// Checks that this week's turn goes from Ben to Anna, once, and what its cell becomes.
+fn check_handed_over(cell: Str, mended_cell: Str) {
+  with_plan(with_row("| 2027-01-04 | {cell} |"), () => {
+    balance = "Balance: Ben owes 3, Anna is due 3"
+    expect run_command(command) == success([
+      "Handed over: Kitchen, week of 2027-01-04: Ben -> Anna",
+      "Favor: Ben owes Anna 3",
+      balance,
+      "Saved.",
+    ])
+    expect read_file("plan")?.lines().get(3) == "| 2027-01-04 | {mended_cell} |"
+    expect run_command(command) == success([balance, "Nothing to change."])
+  })
+}
+
+// Checks that Ben keeps this week's turn, and owes nothing.
+fn check_pinned(cell: Str) {
+  text = with_row("| 2027-01-04 | {cell} |")
+  with_plan(text, () => {
+    expect run_command(command) == success([
+      "Pinned: Kitchen, week of 2027-01-04: Ben keeps it, but isn't home for the whole week",
+      "Nothing to change.",
+    ])
+    expect read_file("plan") == text
+  })
+}
+
+test "a note with a sad smiley is kept whole" with scenarios {
+  check_handed_over("Ben forgot :(", "Anna (was Ben forgot :( )")
+}
+
+test "a happy smiley doesn't let a ! in a remark pin the turn" with scenarios {
+  check_handed_over("Ben done :) (oven too!)", "Anna (oven too!) (was Ben done :) )")
+}
+
+test "a ! pins after a smiley that closes a remark" with scenarios {
+  check_pinned("Ben (deal :( ! ok")
+}
+
+test "a smiley only closes a remark if nothing else does" with scenarios {
+  text = """
+    Roommates: Anna, Ben
+    Ben away 2027-01-08 to 2027-01-17
+    | Week | Kitchen (3) | Bathroom (4) | Trash (1) | Hall (2) |
+    | 2027-01-04 | Ben forgot :( | Ben done :) (oven too!) | Ben (deal :( ! ok | Ben (stairs) done |
+    | 2027-01-11 | Ben (thanks :) | Ben (thanks ;-) tub too!) | Ben (thanks :)! ok | Ben (thanks :)) |
+
+    """
+  handovers: List<Text> = [
+    "Handed over: Kitchen, week of 2027-01-04: Ben -> Anna",
+    "Handed over: Bathroom, week of 2027-01-04: Ben -> Anna",
+    "Handed over: Hall, week of 2027-01-04: Ben -> Anna",
+    "Handed over: Kitchen, week of 2027-01-11: Ben -> Anna",
+    "Handed over: Bathroom, week of 2027-01-11: Ben -> Anna",
+    "Handed over: Hall, week of 2027-01-11: Ben -> Anna",
+  ]
+  pins: List<Text> = [
+    "Pinned: Trash, week of 2027-01-04: Ben keeps it, but isn't home for the whole week",
+    "Pinned: Trash, week of 2027-01-11: Ben keeps it, but isn't home for the whole week",
+  ]
+  favors = [3, 4, 2, 3, 4, 2].map(points => "Favor: Ben owes Anna {points}")
+  balance = "Balance: Ben owes 18, Anna is due 18"
+  with_plan(text, () => {
+    expect run_command(command) == success(handovers + pins + favors + [balance, "Saved."])
+    expect run_command(command) == success(pins + [balance, "Nothing to change."])
+  })
+}
