@@ -27,6 +27,7 @@
 13. Paying back never moves anyone's balance away from zero, or past it.
 14. This week's turn counts the same for its holder, with or without a tick or a note after the name.
 15. Allowing those ticks and notes changes no turn, favor or report of a file that has none.
+16. A mended cell keeps its remarks and its note whole, and reads back as its new holder's, unpinned.
 
 ## Other rules
 - A week is past once its seventh day is over. In the current week, only today and later days count.
@@ -67,12 +68,14 @@
 - A new heading above the favors reads `# Favors, in effort points. Delete a line once it's been
   paid back, unless that was by --pay-back.` One that's already in a file stays as it is.
 - `--pay-back` adds no `Balance:` line to a file that has no favors and gets none.
-- A `!` pins wherever it is in a cell, unless it's inside parentheses. One that ends the cell
-  always pins. If a `(` is never closed, as in a sad smiley, any `!` after the first `)` pins.
+- Parentheses nest, so `Ben (a (b) c` has one remark, which runs to the end. A `)` with nothing to
+  close is plain text. The smiley rule holds in a week's own cell too, but not in a heading.
 - A remark that names `Mei Lin` names `Mei` too, if both are roommates. Names aren't looked for in
   the week's own cell, or in the remark of another turn.
 - A cell's remark stays in the cell when its name changes. A tick or a note is about the old holder,
   so it's kept with their name as a last remark: `Ben ✓ (oven)` becomes `Clara (oven) (was Ben ✓)`.
+- So that a kept note stays one remark, each stray `)` in it gets a `(`, as in `((was Ben done 8))`,
+  and a colon at its end gets a space. If it has a smiley, and a remark was left open, it goes first.
 - The file is refused if the `Balance:` line has anything before its `#` but a balance, since that
   would be overwritten. The balance can be out of date, and name someone who isn't listed.
 - So that no line goes unread, the file is refused if one has a break in it other than LF or CR LF.

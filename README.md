@@ -89,6 +89,12 @@ One day away frees you for the whole week. If you'll do the chore anyway, or hav
 If you were due points for taking a turn, and it then stays open, that favor isn't canceled. Delete
 its line by hand.
 
+A `!` pins if it's outside the cell's remarks, and always if it ends the cell. A smiley is `:` or
+`;`, an optional `-`, and then `(` or `)`. It's plain text, and neither opens nor closes a remark.
+But if nothing else would close a remark, its first smiley does, as in `Ben (thanks :)`. With no
+smiley either, the remark runs to the end of the cell. Other smileys, such as `=(` or `(:`, count as
+parentheses.
+
 You can put a tick or a note on this week's turn, and on any past or pinned one. Its cell counts for
 the roommate whose name it begins with, in any case, unless a letter, a digit, a hyphen or an
 apostrophe comes straight after the name. If several names fit, the longest wins. So `Ben✓` and
@@ -147,7 +153,9 @@ means: `Ben's birthday` holds his turn too.
 **Proved of the reader,** when it accepts a file:
 - Once a row is split into cells and matched with its heading, it has one cell for each column.
 - A turn is pinned just when its own cell or its week's cell has a `!` that ends the cell or is
-  outside parentheses. A smiley counts as a parenthesis, so after one, a `!` in a remark can pin.
+  outside its remarks.
+- A remark ends at the parenthesis that closes it, or else at its first smiley, or else with the
+  cell. Telling a smiley from a parenthesis is only tested.
 - A turn that isn't past or pinned never belongs to an unlisted name.
 - Once someone's moving dates are read, each tenancy runs from a move in to the next move out, and
   no move is left out.

@@ -74,15 +74,35 @@ fn continues_name(c: Char) -> Bool {
 fn is_pinned(week_cell: Str, own_cell: Str) -> Bool { has_pin(week_cell) or has_pin(own_cell) }
 
 fn has_pin(cell: Str) -> Bool {
-  var rest = unicode.trim(cell)
-  if rest.ends_with("!") { return true }
-  while rest.cut_last('!') is (before, some(_)) {
-    if before.count("(") <= before.count(")") { return true }
-    if before.contains(")") and cell.count("(") > cell.count(")") { return true }
-    rest = before
+  unicode.trim(cell).ends_with("!") or outside_remarks(cell).has('!')
+}
+
+fn outside_remarks(cell: Str) -> Text {
+  // No cell has a bar in it, so one can stand for a smiley's parenthesis.
+  var masked: Text = cell
+  for face in [":", ";", ":-", ";-"] {
+    masked = masked.replace("{face}(", "{face}|").replace("{face})", "{face}|")
   }
 
-  false
+  var outside = "", rest = masked[..]
+  while rest.cut('(') is (before, some(inside)) {
+    outside.add(before)
+    rest = after_remark(inside)
+  }
+
+  outside + rest
+}
+
+// `inside` begins just after a remark's parenthesis.
+fn after_remark(inside: Str) -> Str {
+  var unclosed = 1
+  for at, byte in inside.bytes {
+    if byte == '(' { unclosed += 1 }
+    if byte == ')' { unclosed -= 1 }
+    if unclosed == 0 { return inside[at + 1..] }
+  }
+
+  inside.cut('|').1 else ""
 }
 
 fn day_in(word: Str) -> Int? {

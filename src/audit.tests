@@ -19,6 +19,7 @@ test "a past week, a pinned turn and a remark can't change" {
     "| 18.1.2027 | Anna! | |",
     "| 18.1.2027 | Anna (deal)! really | |",
     "| 18.1.2027 | Anna (deal :( ! | |",
+    "| 18.1.2027 | Anna (deal ;-( ! ok | |",
     "| 18.1.2027 | Anna (sorry :( )! really | |",
     "| 18.1.2027 (party)! (loud) | Anna | |",
     "| 18.1.2027 | - | ask Anna |",
@@ -28,6 +29,8 @@ test "a past week, a pinned turn and a remark can't change" {
 
 test "any other turn can change" {
   expect to_ben(each("| 7.1.2027 | Anna | |", "| 2027-01-18 (party!) | Anna (thanks!) | hi! |"))
+    is none
+  expect to_ben("| 11.1.2027 | Anna {each(":) (oven!)", "(hi :) oven!)", "(a (b) ! c")} | |")
     is none
 }
 

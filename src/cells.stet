@@ -1,55 +1,40 @@
 // One cell of the table, such as `Anna`, `Anna!` or `Anna (swapped with Ben)`.
 import unicode
 import ./calendar { Holder }
+import ./remarks { Span }
 import ./roommates { Roommates }
 import ./syntax { listed_name, single_spaced }
 
 pub data Cell { content: Str, is_pinned: Bool, remark: Str? }
 
-// This is what the claims mean by a pin: a ! that isn't inside parentheses, or that ends the cell.
-// If a ( is never closed, as in a sad smiley, any ) may be the one that ends the remark.
+// This is what the claims mean by a pin: a ! that's outside the remarks, or that ends the cell.
 pub spec fn shows_pin(text: Str) -> Bool {
   cell = unicode.trim(text).bytes
   any at in 0..cell.size {
     cell[at] == '!'
-      and (at == cell.size - 1
-        or not is_unclosed(cell[..at])
-        or (is_unclosed(cell) and cell[..at].has(')')))
+      and (at == cell.size - 1 or every span in remarks.find(cell) { not span.has(at) })
   }
 }
 
-spec fn is_unclosed(text: [u8]) -> Bool { text.count_of('(') > text.count_of(')') }
-
-fn has_pin(text: Str) -> Bool {
-  claim result == shows_pin(text)
-
-  cell = unicode.trim(text).bytes
-  has_stray = cell.count(byte => byte == '(') > cell.count(byte => byte == ')')
-  var depth = 0, may_have_ended = false
+fn has_pin(cell: [u8], spans: [Span]) -> Bool {
   for at, byte in cell {
-    invariant depth == cell[..at].count_of('(') - cell[..at].count_of(')')
-    invariant may_have_ended == (has_stray and cell[..at].has(')'))
-
-    if byte == '!' and (depth <= 0 or may_have_ended or at == cell.size - 1) { return true }
-    if byte == '(' { depth += 1 }
-    if byte == ')' {
-      depth -= 1
-      may_have_ended = has_stray
-    }
+    if byte == '!' and (at == cell.size - 1 or not spans.any(span => span.has(at))) { return true }
   }
 
   false
 }
 
-// A remark runs from the first parenthesis to the end.
+// `remark` runs from the start of the first remark to the end of the cell.
 pub fn parse(text: Str) -> Cell {
   claim result.is_pinned == shows_pin(text)
 
-  (head, remark) = unicode.trim(text).cut('(')
+  cell = unicode.trim(text)
+  spans = remarks.find(cell)
+  start = spans.first()?.start else cell.size
   Cell {
-    content: unicode.trim_where(head, c => c == '!' or c.is_space()),
-    is_pinned: has_pin(text),
-    remark,
+    content: unicode.trim_where(cell[..start], c => c == '!' or c.is_space()),
+    is_pinned: has_pin(cell, spans),
+    remark: if spans.is_empty() { none } else { cell[start..] },
   }
 }
 
@@ -80,12 +65,18 @@ fn holder_text(holder: Holder) -> Text {
 pub fn rewrite(text: Str, holder: Holder, width: Int, has_note: Bool) -> Text {
   indent = unicode.split_prefix_where(text, c => c.is_space()).0
   cell = parse(text)
-  remark = if cell.remark is some(words) { " ({words}" } else { "" }
-
-  // This goes last, since its ) could turn a ! in an unclosed remark into a pin.
-  note = if has_note { " (was {cell.content})" } else { "" }
-  filled = "{indent}{holder_text(holder)}{remark}{note}"
+  kept = if cell.remark is some(words) { " {words}" } else { "" }
+  ending = if has_note { with_note(kept, cell.content) } else { kept }
+  filled = "{indent}{holder_text(holder)}{ending}"
   margin = text[text.trim_end().size..]
   if margin.has('\t') { return filled + margin }  // Tabs already line the cell up.
   unicode.pad_end(filled + margin.first_bytes(1), width)
+}
+
+// The note goes last, unless a smiley in it would close a remark that was left open, and leave the
+// rest of the note outside.
+fn with_note(kept: Str, words: Str) -> Text {
+  note = remarks.enclose("was {words}")
+  both = "{kept} {note}"
+  if remarks.find(both).last()?.end == both.size { both } else { " {note}{kept}" }
 }

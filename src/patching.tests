@@ -34,6 +34,17 @@ test "a tick or a note is kept with the name that it followed" {
   expect patched(open, :person("Jörg")) == "| 1.1.1970 | Jörg (was Anna done) | |"
 }
 
+test "a kept note stays inside its parentheses, whatever it has in it" {
+  for (typed, expected) in [
+    ("Anna todo:", "Jörg (was Anna todo: )"),
+    ("Anna done :))", "Jörg ((was Anna done :)))"),
+    ("Anna done (oven", "Jörg (oven (was Anna done)"),
+    ("Anna :( (oven! too", "Jörg (was Anna :( ) (oven! too"),
+  ] {
+    expect patched("| 1.1.1970 | {typed} | |", :person("Jörg")) == "| 1.1.1970 | {expected} | |"
+  }
+}
+
 test "an open turn makes room for its mark, and gives it back" {
   closed = "| 4.1.2027 | Anna        | hi |"
   open = "| 4.1.2027 | OPEN, was Anna | hi |"

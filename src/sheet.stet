@@ -94,24 +94,26 @@ const needs_heading = "expected a table that begins like '| Week | Kitchen (3) |
 fn read_heading(line: Line, texts: [Str]) -> List<Column> {
   var columns = List<Column>()
   for text in texts {
-    cell = cells.parse(text)
-    if cell.content.equals_no_case_ascii("Remarks") {
+    // A heading has no smileys, so `Kitchen:(3)` is worth 3 points.
+    (head, rest) = unicode.trim(text).cut('(')
+    chore = unicode.trim_where(head, c => c == '!' or c.is_space())
+    if chore.equals_no_case_ascii("Remarks") {
       columns.push(:remarks)
       continue
     }
 
-    if cell.is_pinned {
+    if cells.parse(text).is_pinned {
       fail line.mistake("a ! can pin a turn or a week, but not a column")
     }
 
-    points = cell.remark?.strip_suffix(")")
-      else fail line.mistake("'{cell.content}' needs its effort points, as in 'Kitchen (3)'")
-    if columns.any(column => column is :chore(name, _, _) and name == cell.content) {
-      fail line.mistake("there are two columns for '{cell.content}'")
+    points = rest?.strip_suffix(")")
+      else fail line.mistake("'{chore}' needs its effort points, as in 'Kitchen (3)'")
+    if columns.any(column => column is :chore(name, _, _) and name == chore) {
+      fail line.mistake("there are two columns for '{chore}'")
     }
 
     effort = line.read_points(unicode.trim(points))
-    columns.push(:chore(cell.content, effort, unicode.display_width(text)))
+    columns.push(:chore(chore, effort, unicode.display_width(text)))
   }
 
   columns

@@ -46,6 +46,11 @@ test "each Remarks cell of a row is searched for names, and no other cell is" {
   expect read(text, 11).calendar.turns.map(turn => turn.named_in_row) == [["Ben", "Anna"], []]
 }
 
+test "a colon before a chore's points doesn't make a smiley" {
+  text = "Roommates: Anna\n| Week | Bath:(4) | Hall :) (2) |\n| 1970-01-12 | Anna | Anna |"
+  expect read(text, 11).calendar.turns.map(turn => turn.effort) == [4, 2]
+}
+
 test "only a past or pinned turn can name someone who isn't listed" {
   sheet = with_rows("| 1970-01-05 | Ute | | |\n| 1970-01-12 | everyone! | | |")
   expect sheet.calendar.turns.size == 2
