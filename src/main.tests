@@ -675,3 +675,13 @@ test "a smiley only closes a remark if nothing else does" with scenarios {
     expect run_command(command) == success(pins + [balance, "Nothing to change."])
   })
 }
+
+test "a name after a leading remark is refused, unless its week is past" with scenarios {
+  rows =
+    "| 2026-12-28 | (for Anna) Ben |\n| 2027-01-04 | (holidays) |\n| 2027-01-11 | (for Anna) Ben |"
+  check_refused(with_row(rows), "6: {misplaced("Ben")}")
+}
+
+fn misplaced(words: Str) -> Text {
+  "'{words}' can't follow a remark here, so put the name first, and the rest in parentheses"
+}
