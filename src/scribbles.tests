@@ -3,6 +3,7 @@
 import random { Rng }
 import ./household { monday }
 import ./revision { revise }
+import ./sheet
 
 type Role = opens | closes | ends_smiley | plain
 
@@ -96,4 +97,45 @@ test "a long cell is pinned, or else mended or left open with all its text" (see
   expect cells.filter(cell => not is_mended_right(cell, "Anna")) == []
   expect cells.filter(cell => not is_mended_right(cell, "OPEN, was Ben", "Anna away 10.1.2027"))
     == []
+}
+
+type Outcome = turn | no_turn | refused
+
+fn outcome(week: Str, cell: Str) -> Outcome {
+  found = sheet.read("{top}| {week} | {cell} |", today) catch mistake {
+    expect mistake.line_number == 4
+    return :refused
+  }
+
+  if found.calendar.turns.is_empty() { :no_turn } else { :turn }
+}
+
+// A past or pinned cell can hold anything. Any other is skipped just when it says that it's no
+// turn.
+fn is_accounted_for(cell: Str) -> Bool {
+  if ["2026-12-28", "2027-01-11!"].any(week => outcome(week, cell) is :refused) { return false }
+  outcomes = ["2027-01-04", "2027-01-11"].map(week => outcome(week, cell))
+  if is_pinned(cell) { return not outcomes.has(:refused) }
+  was = reading(cell)
+  says_no_turn = was.words() is "" | "-" and not was.has_later_text()
+  outcomes.all(found => (found is :no_turn) == says_no_turn)
+}
+
+test "no short cell is skipped, wherever its name is" {
+  var cells = jumbles(3)
+  for before in jumbles(3) {
+    cells.append(jumbles(1).map(after => "{before} Ben {after}"))
+  }
+
+  expect cells.filter(cell => not is_accounted_for(cell)).first_items(3) == []
+}
+
+test "no long cell is skipped, wherever its name is" (seed: u64) {
+  var rng = random.new(seed)
+  cells = ["Ben", "OPEN", "-", ""].flat_map(
+    word => ["", "(a) "].map(
+      start => "{start}{draw_jumble(edit rng)} {word} {draw_jumble(edit rng)}"
+    )
+  )
+  expect cells.filter(cell => not is_accounted_for(cell)) == []
 }
