@@ -28,6 +28,8 @@
 14. This week's turn counts the same for its holder, with or without a tick or a note after the name.
 15. Allowing those ticks and notes changes no turn, favor or report of a file that has none.
 16. A mended cell keeps its remarks and its note whole, and reads back as its new holder's, unpinned.
+17. An unpinned cell of this week or a later one that names a roommate outside its remarks is read
+    as a turn or refused, and never skipped.
 
 ## Other rules
 - A week is past once its seventh day is over. In the current week, only today and later days count.

@@ -81,13 +81,16 @@ optional, unless the last cell is empty.
 |-|-|
 | `Emil!` | Pinned. A `!` after the date pins the whole week |
 | `Ben (for Anna)` | A private swap or any other remark. The turn only moves if Ben can't do it |
-| `-`, or nothing | No turn that week |
+| `-`, nothing, or just a remark such as `(holidays)` | No turn that week |
 | `OPEN` | A turn for the command to give to someone |
 | `OPEN, was Anna` | Nobody could do it. Each run tries again, starting with Anna |
 
 One day away frees you for the whole week. If you'll do the chore anyway, or have done it, pin it.
 If you were due points for taking a turn, and it then stays open, that favor isn't canceled. Delete
 its line by hand.
+
+Put the name first. `(for Anna) Ben` and `- (holidays) Ben` are refused in this week or a later one.
+If such a cell is past or pinned, it's no turn.
 
 A `!` pins if it's outside the cell's remarks, and always if it ends the cell. A smiley is `:` or
 `;`, an optional `-`, and then `(` or `)`. It's plain text, and neither opens nor closes a remark.
@@ -161,8 +164,6 @@ means: `Ben's birthday` holds his turn too.
   no move is left out.
 
 Finding the turns in the table is only tested, and the proofs say nothing of one that's missed.
-A cell that begins with a remark, such as `(for Anna) Ben`, is read as no turn, so put the name
-first.
 
 **Checked on every run,** before saving. If either check fails, that's a bug in the program, which
 stops with exit code 101 and leaves the file as it was.

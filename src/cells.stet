@@ -5,7 +5,9 @@ import ./remarks { Span }
 import ./roommates { Roommates }
 import ./syntax { listed_name, single_spaced }
 
-pub data Cell { content: Str, is_pinned: Bool, remark: Str? }
+// `content` is the text before the first remark, and `later_text` is the rest of what's outside
+// them.
+pub data Cell { content: Str, later_text: Text, is_pinned: Bool, remark: Str? }
 
 // This is what the claims mean by a pin: a ! that's outside the remarks, or that ends the cell.
 pub spec fn shows_pin(text: Str) -> Bool {
@@ -31,8 +33,10 @@ pub fn parse(text: Str) -> Cell {
   cell = unicode.trim(text)
   spans = remarks.find(cell)
   start = spans.first()?.start else cell.size
+  later = remarks.texts_after(cell, spans).map(part => unicode.trim(part))
   Cell {
     content: unicode.trim_where(cell[..start], c => c == '!' or c.is_space()),
+    later_text: later.filter(part => not part.is_empty()).join(" "),
     is_pinned: has_pin(cell, spans),
     remark: if spans.is_empty() { none } else { cell[start..] },
   }

@@ -35,12 +35,21 @@ fn typed_date(edit rng: Rng, offset: Int) -> Text {
 
 // A smiley leaves a parenthesis with no partner.
 const remarks: List<Text> = [
-  "(for Ben)", "(thanks!)", "(oven (!) too)", "(#2: away)", "(a) or (b!)",
-  "(sorry :( )", "(oh no! :-(( )", "(thanks! :) )", "(a) or (b ;( )",
+  "(for Ben)", "(thanks!)", "(oven (!) too)", "(#2: away)", "(a) (b!)",
+  "(sorry :( )", "(oh no! :-(( )", "(thanks! :) )", "(a)(b ;( )", "(thanks! :)",
 ]
 
-fn typed_cell(edit rng: Rng, content: Str, is_pinned: Bool, has_remark: Bool) -> Text {
-  remark = if has_remark { margin(edit rng) + one_of(edit rng, remarks) } else { "" }
+const remarks_with_notes: List<Text> = ["(a) or (b!)", "(a) or (b ;( )", "(oven :) done"]
+
+fn typed_cell(
+  edit rng: Rng,
+  content: Str,
+  is_pinned: Bool,
+  has_remark: Bool,
+  may_have_note: Bool = true,
+) -> Text {
+  choices = if may_have_note { remarks + remarks_with_notes } else { remarks }
+  remark = if has_remark { margin(edit rng) + one_of(edit rng, choices) } else { "" }
   var forms: List<Text> = ["{content}{remark}"]
   if is_pinned {
     forms = [
@@ -113,8 +122,10 @@ fn typed_row(edit rng: Rng, house: Household, week: Int) -> Text {
   var cells: List<Text> = [typed_cell(edit rng, day, house.pinned_weeks[week], rng.chance(0.2))]
   for at in 3 * week..3 * week + 3 {
     cell = house.cells[at]
-    holder = typed_holder(edit rng, cell, house.is_past(at) or house.is_pinned(at))
-    cells.push(typed_cell(edit rng, holder, cell.is_pinned, cell.has_remark))
+    is_fixed = house.is_past(at) or house.is_pinned(at)
+    holder = typed_holder(edit rng, cell, is_fixed)
+    may_have_note = is_fixed or cell.is_turn()
+    cells.push(typed_cell(edit rng, holder, cell.is_pinned, cell.has_remark, may_have_note))
   }
 
   cells.push(typed_remarks(edit rng, house.named[week].map(who => copy names[who])))

@@ -1,6 +1,6 @@
 // Reads the whole file, and remembers where each turn is written.
 import unicode
-import ./calendar { Calendar, Points, Turn, days_of }
+import ./calendar { Calendar, Points, Turn, days_of, is_past }
 import ./cells
 import ./ledger { Favor }
 import ./roommates { Day, Roommates, date_of }
@@ -139,15 +139,20 @@ fn read_row(line: Line, texts: [Str], columns: [Column], roommates: Roommates, t
   for at, column in columns {
     :chore(chore, effort, heading_width) = column else continue
     cell = cells.parse(texts[at + 1])
-    holder = cell.holder(roommates) else continue
     is_pinned = cell.is_pinned or week_cell.is_pinned
+    may_change = not is_pinned and not is_past(week, today)
+    holder = cell.holder(roommates) else {
+      if may_change and not cell.later_text.is_empty() { fail misplaced(line, cell.later_text) }
+      continue
+    }
+
     has_remark = cell.remark is not none
     var turn = Turn { week, chore, effort, holder, is_pinned, has_remark, named_in_row }
     var place = Place { line: line.number - 1, part: at + 2, heading_width }
     if holder.owner() is some(typed) and not roommates.has(typed) {
       leading = if holder is :person(_) { leading_name(roommates, typed) } else { none }
       if leading is some(name) { turn.holder = :person(name) }
-      if not turn.is_fixed(today) {
+      if may_change {
         // A mistyped name mustn't cost someone their turn.
         if leading is none or today < week { fail line.unknown_name(typed) }
 
@@ -161,6 +166,12 @@ fn read_row(line: Line, texts: [Str], columns: [Column], roommates: Roommates, t
   }
 
   Row { line_number: line.number, week, turns }
+}
+
+fn misplaced(line: Line, words: Str) -> Mistake {
+  line.mistake(
+    "'{words}' can't follow a remark here, so put the name first, and the rest in parentheses"
+  )
 }
 
 // `texts` has an item for each column. A heading can have any number of Remarks columns.
