@@ -685,3 +685,23 @@ test "a name after a leading remark is refused, unless its week is past" with sc
 fn misplaced(words: Str) -> Text {
   "'{words}' can't follow a remark here, so put the name first, and the rest in parentheses"
 }
+
+test "a note after a remark is kept with the old holder's name" with scenarios {
+  check_handed_over("Ben (oven) done", "Anna (oven) (was Ben done)")
+}
+
+test "a tick after a remark is refused in a week that hasn't begun" with scenarios {
+  rows = "| 2027-01-04 | Ben (oven) ✓ |\n| 2027-01-11 | Ben (oven) ✓ |"
+  check_refused(with_row(rows), "5: {misplaced("✓")}")
+}
+
+test "an open turn can't have a note after its remark" with scenarios {
+  row = "| {each("2027-01-04", "2027-01-11")} | {each("OPEN", "OPEN, was Ben")} (help) ✓ |"
+  check_refused(with_row(row), "4: {misplaced("✓")}")
+}
+
+test "a cell with no turn can have a remark, but no note after it" with scenarios {
+  check_refused(with_row("| 2027-01-04 | - (holidays) Ben |"), "4: {misplaced("Ben")}")
+  rows = "| 2027-01-04 | - (holidays) |\n| 2027-01-11 | - (holidays) Ben |"
+  check_refused(with_row(rows), "5: {misplaced("Ben")}")
+}
