@@ -77,7 +77,6 @@ fn mended(cell: Str, absences: Str = "") -> Text {
 fn is_mended_right(cell: Str, holder: Str, absences: Str = "") -> Bool {
   if is_pinned(cell) { return mended(cell, absences) == cell.trim() }
   was = reading(cell)
-  if was.has_later_text() { return true }
   new_cell = mended(cell, absences)
   now = reading(new_cell)
   note: List<Text> = if was.words() == "Ben" { [] } else { ["(was {was.words()}"] }
@@ -138,4 +137,20 @@ test "no long cell is skipped, wherever its name is" (seed: u64) {
     )
   )
   expect cells.filter(cell => not is_accounted_for(cell)) == []
+}
+
+// Whether an unpinned cell is accepted just when it would be without its remarks.
+fn ignores_remarks(cell: Str) -> Bool {
+  is_pinned(cell)
+    or ["2027-01-04", "2027-01-11"].all(
+      week => outcome(week, cell) == outcome(week, reading(cell).words())
+    )
+}
+
+test "a note is allowed after a remark just where it's allowed before one" (seed: u64) {
+  var rng = random.new(seed)
+  holders: List<Text> = ["Ben", "Benno", "OPEN", "OPEN, was Ben", "-"]
+  cells = holders.map(holder => "{holder} (a){draw_jumble(edit rng)}")
+    + holders.map(holder => "{holder} {draw_jumble(edit rng)}")
+  expect cells.filter(cell => not ignores_remarks(cell)) == []
 }
