@@ -76,6 +76,8 @@
   the week's own cell, or in the remark of another turn.
 - A cell's remark stays in the cell when its name changes. A tick or a note is about the old holder,
   so it's kept with their name as a last remark: `Ben ✓ (oven)` becomes `Clara (oven) (was Ben ✓)`.
+- The parts of a note that remarks divide are joined with spaces when it's kept. Only the text
+  before the first remark says whose turn it is, so `OPEN (help) please!` is a pinned open turn.
 - So that a kept note stays one remark, each stray `)` in it gets a `(`, as in `((was Ben done 8))`,
   and a colon at its end gets a space. If it has a smiley, and a remark was left open, it goes first.
 - The file is refused if the `Balance:` line has anything before its `#` but a balance, since that

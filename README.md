@@ -104,7 +104,8 @@ apostrophe comes straight after the name. If several names fit, the longest wins
 `Ben on Friday` are Ben's, and `Benno`, `Ben's mum`, `✓ Ben` and `OPEN ✓` are nobody's. The rest of
 the cell isn't understood, so `Ben + Clara` and even `Ben forgot` give Ben all the points. To catch
 typing mistakes, an unpinned cell is refused in the current week if it's nobody's like those, and
-in a week that hasn't begun if it has a tick or a note outside parentheses.
+in a week that hasn't begun if it has a tick or a note. Text after or between remarks is a note too,
+as in `Ben (oven) done`.
 
 `Ben ✓` counts just as `Ben` does, so the turn is still mended if he's away on a day that's left of
 this week. Its cell then becomes, say, `Clara (was Ben ✓)`.

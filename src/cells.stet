@@ -5,9 +5,17 @@ import ./remarks { Span }
 import ./roommates { Roommates }
 import ./syntax { listed_name, single_spaced }
 
-// `content` is the text before the first remark, and `later_text` is the rest of what's outside
-// them.
-pub data Cell { content: Str, later_text: Text, is_pinned: Bool, remark: Str? }
+pub data Cell {
+  content: Str,      // The text before the first remark.
+  later_text: Text,  // The text after and between the remarks.
+  remarks: Text,
+  is_pinned: Bool,
+}
+
+// Returns all the text outside the remarks.
+fn Cell.words(self) -> Text {
+  if @later_text.is_empty() { @content } else { "{@content} {@later_text}" }
+}
 
 // This is what the claims mean by a pin: a ! that's outside the remarks, or that ends the cell.
 pub spec fn shows_pin(text: Str) -> Bool {
@@ -26,19 +34,30 @@ fn has_pin(cell: [u8], spans: [Span]) -> Bool {
   false
 }
 
-// `remark` runs from the start of the first remark to the end of the cell.
 pub fn parse(text: Str) -> Cell {
   claim result.is_pinned == shows_pin(text)
 
   cell = unicode.trim(text)
   spans = remarks.find(cell)
-  start = spans.first()?.start else cell.size
-  later = remarks.texts_after(cell, spans).map(part => unicode.trim(part))
+  head = cell[..(spans.first()?.start else cell.size)]
+  var kept = "", notes = List<Str>()
+  for at, span in spans {
+    gap = cell[span.end..(spans.get(at + 1)?.start else cell.size)]
+    note = unicode.trim(gap)
+    if not note.is_empty() { notes.push(note) }
+
+    // The space between two remarks stays as it was typed, unless a note was in it.
+    kept.add(cell[span.start..span.end])
+    if at + 1 < spans.size {
+      kept.add(if note.is_empty() { gap } else { " " })
+    }
+  }
+
   Cell {
-    content: unicode.trim_where(cell[..start], c => c == '!' or c.is_space()),
-    later_text: later.filter(part => not part.is_empty()).join(" "),
+    content: unicode.trim_where(head, c => c == '!' or c.is_space()),
+    later_text: notes.join(" "),
+    remarks: kept,
     is_pinned: has_pin(cell, spans),
-    remark: if spans.is_empty() { none } else { cell[start..] },
   }
 }
 
@@ -64,13 +83,13 @@ fn holder_text(holder: Holder) -> Text {
   }
 }
 
-// Returns an unpinned cell with a new holder and the same remark, padded to `width` if it fits.
+// Returns an unpinned cell with a new holder and the same remarks, padded to `width` if it fits.
 // A tick or a note is about the old holder, so it's kept with their name, as another remark.
 pub fn rewrite(text: Str, holder: Holder, width: Int, has_note: Bool) -> Text {
   indent = unicode.split_prefix_where(text, c => c.is_space()).0
   cell = parse(text)
-  kept = if cell.remark is some(words) { " {words}" } else { "" }
-  ending = if has_note { with_note(kept, cell.content) } else { kept }
+  kept = if cell.remarks.is_empty() { "" } else { " {cell.remarks}" }
+  ending = if has_note { with_note(kept, cell.words()) } else { kept }
   filled = "{indent}{holder_text(holder)}{ending}"
   margin = text[text.trim_end().size..]
   if margin.has('\t') { return filled + margin }  // Tabs already line the cell up.

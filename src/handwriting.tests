@@ -124,7 +124,7 @@ fn typed_row(edit rng: Rng, house: Household, week: Int) -> Text {
     cell = house.cells[at]
     is_fixed = house.is_past(at) or house.is_pinned(at)
     holder = typed_holder(edit rng, cell, is_fixed)
-    may_have_note = is_fixed or cell.is_turn()
+    may_have_note = is_fixed or not cell.note.is_empty()
     cells.push(typed_cell(edit rng, holder, cell.is_pinned, cell.has_remark, may_have_note))
   }
 

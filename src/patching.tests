@@ -34,6 +34,11 @@ test "a tick or a note is kept with the name that it followed" {
   expect patched(open, :person("Jörg")) == "| 1.1.1970 | Jörg (was Anna done) | |"
 }
 
+test "a note is gathered from between the remarks, which keep their own spacing" {
+  expect patched("| 1.1.1970 | Anna did (a)(b)  (c)it(d) twice | |", :person("Jörg"))
+    == "| 1.1.1970 | Jörg (a)(b)  (c) (d) (was Anna did it twice) | |"
+}
+
 test "a kept note stays inside its parentheses, whatever it has in it" {
   for (typed, expected) in [
     ("Anna todo:", "Jörg (was Anna todo: )"),

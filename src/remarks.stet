@@ -53,11 +53,6 @@ fn remark_size(marks: [Mark]) -> Size {
   if marks.find(:smiley) is some(at) { at + 1 } else { marks.size }
 }
 
-// Returns what follows each remark, up to the next one or the end of the cell.
-pub fn texts_after(cell: Str, spans: [Span]) -> List<Str> {
-  List.filled_by(spans.size, at => cell[spans[at].end..(spans.get(at + 1)?.start else cell.size)])
-}
-
 // Makes one remark of text that has none. A stray ) would end it early, so each gets a ( to close.
 pub fn enclose(words: Str) -> Text {
   opening = "(".repeat(1 + marks_in(words).count(mark => mark is :closes))

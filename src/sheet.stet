@@ -141,25 +141,29 @@ fn read_row(line: Line, texts: [Str], columns: [Column], roommates: Roommates, t
     cell = cells.parse(texts[at + 1])
     is_pinned = cell.is_pinned or week_cell.is_pinned
     may_change = not is_pinned and not is_past(week, today)
-    holder = cell.holder(roommates) else {
-      if may_change and not cell.later_text.is_empty() { fail misplaced(line, cell.later_text) }
-      continue
+    found = cell.holder(roommates)
+    var has_note = not cell.later_text.is_empty()
+    if may_change and has_note and (today < week or found is not some(:person(_))) {
+      fail misplaced(line, cell.later_text)
     }
 
-    has_remark = cell.remark is not none
+    holder = found else continue
+    has_remark = not cell.remarks.is_empty()
     var turn = Turn { week, chore, effort, holder, is_pinned, has_remark, named_in_row }
-    var place = Place { line: line.number - 1, part: at + 2, heading_width }
     if holder.owner() is some(typed) and not roommates.has(typed) {
       leading = if holder is :person(_) { leading_name(roommates, typed) } else { none }
       if leading is some(name) { turn.holder = :person(name) }
-      if may_change {
-        // A mistyped name mustn't cost someone their turn.
-        if leading is none or today < week { fail line.unknown_name(typed) }
 
-        // If the turn has to be mended, its note is kept as a remark, and reads back as one.
-        place.has_note = true
-        turn.has_remark = true
-      }
+      // A mistyped name mustn't cost someone their turn.
+      if may_change and (leading is none or today < week) { fail line.unknown_name(typed) }
+      has_note = true
+    }
+
+    // If the turn has to be mended, its note is kept as a remark, and reads back as one.
+    var place = Place { line: line.number - 1, part: at + 2, heading_width }
+    if may_change and has_note {
+      place.has_note = true
+      turn.has_remark = true
     }
 
     turns.push((turn, place))
