@@ -705,3 +705,36 @@ test "a cell with no turn can have a remark, but no note after it" with scenario
   rows = "| 2027-01-04 | - (holidays) |\n| 2027-01-11 | - (holidays) Ben |"
   check_refused(with_row(rows), "5: {misplaced("Ben")}")
 }
+
+test "a chore that's ticked off this week isn't given away" with scenarios {
+  check_pinned(each("Ben ✓", "Ben (oven) ✓", "Ben done ✔\u{fe0f} (oven)", "Ben (thanks :) ✅"))
+}
+
+test "a word, or a tick in a remark, doesn't pin a turn" with scenarios {
+  (cell, mended_cell) = each(("Ben done", "Anna (was Ben done)"), ("Ben (✓)", "Anna (✓)"))
+  check_handed_over(cell, mended_cell)
+}
+
+test "ticked turns stay put while another of their holder's is swapped" with scenarios {
+  text = """
+    Roommates: Anna, Ben, Clara
+    Ben away 2027-01-09 to 2027-01-10
+    | Week | Kitchen (3) | Bathroom (4) | Trash (1) | Hall (2) |
+    | 2027-01-04 | Ben ✓ | ben (tub) ✔ | Ben✅ | Ben (✓) |
+    | 2027-01-11 | Anna | (holidays) | Clara | - |
+
+    """
+  with_plan(text, () => {
+    expect run_command(command) == success([
+      "Swap:",
+      "  Hall, week of 2027-01-04: Ben -> Anna",
+      "  Kitchen, week of 2027-01-11: Anna -> Ben",
+      "Pinned: Kitchen, week of 2027-01-04: Ben keeps it, but isn't home for the whole week",
+      "Pinned: Bathroom, week of 2027-01-04: Ben keeps it, but isn't home for the whole week",
+      "Pinned: Trash, week of 2027-01-04: Ben keeps it, but isn't home for the whole week",
+      "Favor: Anna owes Ben 1",
+      "Balance: Anna owes 1, Ben is due 1",
+      "Saved.",
+    ])
+  })
+}
