@@ -67,32 +67,26 @@ fn typed_cell(
 }
 
 // What may follow the name in a cell that's pinned, or whose week has begun.
-const notes: List<Text> = [
-  "",
-  "",
-  "✓",
-  " ✓",
-  "✔\u{fe0f}",
-  " done",
-  ", did it twice",
-  " + Clara",
-  " - 3rd go",
-  "/anna",
-  ".",
+const ticks: List<Text> = ["✓", " ✓", "✔\u{fe0f}", " done ✅"]
+
+const plain_notes: List<Text> = [
+  " done", ", did it twice", " + Clara", " - 3rd go", "/anna", ".", " :(",
 ]
 
-fn typed_holder(edit rng: Rng, cell: Cell, is_fixed: Bool) -> Text {
+const notes: List<Text> = ["", ""] + ticks + plain_notes
+
+fn typed_holder(edit rng: Rng, cell: Cell, is_fixed: Bool, is_ticked: Bool) -> Text {
   open = one_of(edit rng, ["OPEN", "open"])
   who = cell.owner else return if cell.is_open { open } else { one_of(edit rng, ["-", ""]) }
   name = typed_name(edit rng, who)
   if cell.is_open { return "{open},{margin(edit rng)}was {name}" }
   if not is_fixed {
     if cell.note.is_empty() { return name }
-    return name + one_of(edit rng, notes.filter(note => not note.is_empty()))
+    return name + one_of(edit rng, plain_notes)
   }
 
   pin = if cell.is_pinned and rng.chance(0.3) { "!" } else { "" }
-  name + pin + one_of(edit rng, notes)
+  name + pin + one_of(edit rng, if is_ticked { ticks } else { notes })
 }
 
 // Each of these names whoever stands in place of the *.
@@ -123,7 +117,7 @@ fn typed_row(edit rng: Rng, house: Household, week: Int) -> Text {
   for at in 3 * week..3 * week + 3 {
     cell = house.cells[at]
     is_fixed = house.is_past(at) or house.is_pinned(at)
-    holder = typed_holder(edit rng, cell, is_fixed)
+    holder = typed_holder(edit rng, cell, is_fixed, house.is_ticked(at))
     may_have_note = is_fixed or not cell.note.is_empty()
     cells.push(typed_cell(edit rng, holder, cell.is_pinned, cell.has_remark, may_have_note))
   }
@@ -274,14 +268,15 @@ test "a past or pinned turn that only resembles a name is nobody's" (seed: u64) 
   }
 }
 
-test "this week's turn is mended just when the whole name that it begins with is away" (seed: u64) {
+test "this week's turn is mended just when its whole name is away, and it has no tick" (seed: u64) {
   var rng = random.new(seed)
   name = one_of(edit rng, similar_names)
   for away in similar_names {
-    content = respelled(edit rng, name) + one_of(edit rng, notes)
+    note = one_of(edit rng, notes)
+    content = respelled(edit rng, name) + note
     row = "| 4.1.2027 |{typed_cell(edit rng, content, false, rng.chance(0.3))}|"
     text = "{listing(edit rng)}{away} away 10.1.2027\n| Week | Bath (4) |\n{row}"
-    expect revise(text, monday + rng.below(7)).is_changed == (away == name)
+    expect revise(text, monday + rng.below(7)).is_changed == (away == name and not ticks.has(note))
   }
 }
 

@@ -39,14 +39,15 @@ test "the drawn households call for every kind of mend" {
   expect kinds.filter(kind => report.count(line => line.starts_with(kind)) < 10).is_empty()
 }
 
-test "a run's report is the same without the ticks and notes, even where their turns are mended" {
+test "a run's report is the same with pins for ticks and with no notes, even on mended turns" {
   var kept = 0
   for seed in 0..200 {
     var rng = random.new(u64(seed))
     house = household.draw(edit rng)
-    plain = Household {
-      ..house,
-      cells: house.cells.map(cell => household.Cell { ..cell, note: "" }),
+    var plain = copy house
+    for at, edit cell in plain.cells {
+      cell.note = ""
+      if house.is_ticked(at) { cell.is_pinned = true }
     }
 
     request: Request = if rng.chance(0.3) { :only_mend } else { draw_request(edit rng) }

@@ -55,7 +55,14 @@ pub fn Cell.is_turn(self) -> Bool { @is_open or @owner is not none }
 
 pub fn Household.effort(self, at: Int) -> Int { @efforts[at % 3] }
 
-pub fn Household.is_pinned(self, at: Int) -> Bool { @cells[at].is_pinned or @pinned_weeks[at / 3] }
+pub fn Household.is_pinned(self, at: Int) -> Bool {
+  @cells[at].is_pinned or @pinned_weeks[at / 3] or @is_ticked(at)
+}
+
+// Whether the turn is this week's, and has a tick.
+pub fn Household.is_ticked(self, at: Int) -> Bool {
+  first_day(at) <= @today < first_day(at) + 7 and @cells[at].note.contains("✓")
+}
 
 pub fn Household.is_past(self, at: Int) -> Bool { first_day(at) + 7 <= @today }
 
@@ -127,7 +134,7 @@ fn Household.draw_debt(self, edit rng: Rng) -> Debt {
 
 // Puts a tick or a note on some of the turns whose weeks have begun.
 pub fn Household.draw_notes(edit self, edit rng: Rng) {
-  notes: List<Text> = ["✓", " ✓", " on Friday", " + Clara"]
+  notes: List<Text> = ["✓", " ✓", " on Friday", " + Clara", " done", "?"]
   for at in 0..cell_count {
     if @today < first_day(at) or rng.chance(0.5) { continue }
     edit cell = @cells[at]

@@ -99,7 +99,7 @@ pub fn net_due(debts: [Debt], who: Int) -> Int {
     - debts.filter(debt => debt.debtor == who).sum(debt => debt.points)
 }
 
-// This is all that the model does with a tick or a note, so they count for nothing in its choices.
+// This is all that the model does with a note, so it counts for nothing in its choices.
 fn Run.keep_note(edit self, at: Int) {
   edit cell = @house.cells[at]
   if cell.note.is_empty() { return }

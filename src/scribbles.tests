@@ -48,8 +48,15 @@ fn Reading.has_later_text(self) -> Bool { @outside[1..].any(part => not part.is_
 
 fn is_pinned(cell: Str) -> Bool { cell.trim().ends_with("!") or reading(cell).words().has('!') }
 
-const marks: List<Text> = ["(", ")", ":(", ":)", ":", "!", " x"]
-const rarer_marks: List<Text> = [" (", " (a)", ";", ";-", ":-", "-", " ", "ö"]
+fn without_ticks(text: Str) -> Text { text.replace("✓", "*").replace("✔", "*").replace("✅", "*") }
+
+fn is_ticked(cell: Str) -> Bool {
+  words = reading(cell).words()
+  without_ticks(words) != words
+}
+
+const marks: List<Text> = ["(", ")", ":(", ":)", ":", "!", " x", "✓"]
+const rarer_marks: List<Text> = [" (", " (a)", ";", ";-", ":-", "-", " ", "ö", "✔", "✅"]
 
 // Returns every run of up to `count` marks.
 fn jumbles(count: Int) -> List<Text> {
@@ -73,9 +80,9 @@ fn mended(cell: Str, absences: Str = "") -> Text {
   text.lines()[3].split('|').list()[2].trim()
 }
 
-// Ben has to keep a pinned cell. Otherwise all that he wrote has to end up in remarks.
+// Ben has to keep a pinned or ticked cell. Otherwise all that he wrote has to end up in remarks.
 fn is_mended_right(cell: Str, holder: Str, absences: Str = "") -> Bool {
-  if is_pinned(cell) { return mended(cell, absences) == cell.trim() }
+  if is_pinned(cell) or is_ticked(cell) { return mended(cell, absences) == cell.trim() }
   was = reading(cell)
   new_cell = mended(cell, absences)
   now = reading(new_cell)
@@ -153,4 +160,14 @@ test "a note is allowed after a remark just where it's allowed before one" (seed
   cells = holders.map(holder => "{holder} (a){draw_jumble(edit rng)}")
     + holders.map(holder => "{holder} {draw_jumble(edit rng)}")
   expect cells.filter(cell => not ignores_remarks(cell)) == []
+}
+
+test "a tick never gets a cell accepted or refused where another sign wouldn't" (seed: u64) {
+  var rng = random.new(seed)
+  for start in ["Ben", "Benno", "OPEN", "OPEN, was Ben", "-", "", "✓ Ben", "(a)"] {
+    cell = "{start} {draw_jumble(edit rng)}"
+    for week in ["2027-01-04", "2027-01-11"] {
+      expect outcome(week, cell) == outcome(week, without_ticks(cell))
+    }
+  }
 }
