@@ -1,9 +1,7 @@
 # Notes
 
 ## Open questions
-- If Ben ticks this week's turn on Tuesday and is away from Friday, should he keep it? For now it's
-  mended as a plain `Ben` would be, and he may owe for it, unless it's pinned. A turn has to count
-  the same with or without a note, and `Ben ✓` isn't told from `Ben on Friday` or `Ben forgot`.
+None.
 
 ## Rules that must always hold
 1. Past weeks and pinned turns never change.
@@ -25,11 +23,12 @@
 12. Sharing only gives turns to the person named, never takes them above their share, and changes
     nobody's balance.
 13. Paying back never moves anyone's balance away from zero, or past it.
-14. This week's turn counts the same for its holder, with or without a tick or a note after the name.
+14. This week's turn earns its holder the same points, with or without a tick or a note.
 15. Allowing those ticks and notes changes no turn, favor or report of a file that has none.
 16. A mended cell keeps its remarks and its note whole, and reads back as its new holder's, unpinned.
 17. An unpinned cell of this week or a later one that names a roommate outside its remarks is read
     as a turn or refused, and never skipped.
+18. A turn that's ticked this week never changes.
 
 ## Other rules
 - A week is past once its seventh day is over. In the current week, only today and later days count.
@@ -74,8 +73,9 @@
   close is plain text. The smiley rule holds in a week's own cell too, but not in a heading.
 - A remark that names `Mei Lin` names `Mei` too, if both are roommates. Names aren't looked for in
   the week's own cell, or in the remark of another turn.
-- A cell's remark stays in the cell when its name changes. A tick or a note is about the old holder,
-  so it's kept with their name as a last remark: `Ben ✓ (oven)` becomes `Clara (oven) (was Ben ✓)`.
+- A cell's remark stays in the cell when its name changes. A note is about the old holder, so it's
+  kept with their name as a last remark: `Ben done (oven)` becomes `Clara (oven) (was Ben done)`.
+- A tick that's part of a listed name pins nothing.
 - The parts of a note that remarks divide are joined with spaces when it's kept. Only the text
   before the first remark says whose turn it is, so `OPEN (help) please!` is a pinned open turn.
 - So that a kept note stays one remark, each stray `)` in it gets a `(`, as in `((was Ben done 8))`,

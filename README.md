@@ -85,7 +85,8 @@ optional, unless the last cell is empty.
 | `OPEN` | A turn for the command to give to someone |
 | `OPEN, was Anna` | Nobody could do it. Each run tries again, starting with Anna |
 
-One day away frees you for the whole week. If you'll do the chore anyway, or have done it, pin it.
+One day away frees you for the whole week. If you'll do the chore anyway, pin it, and if you've
+done it, tick it.
 If you were due points for taking a turn, and it then stays open, that favor isn't canceled. Delete
 its line by hand.
 
@@ -107,8 +108,10 @@ typing mistakes, an unpinned cell is refused in the current week if it's nobody'
 in a week that hasn't begun if it has a tick or a note. Text after or between remarks is a note too,
 as in `Ben (oven) done`.
 
-`Ben ✓` counts just as `Ben` does, so the turn is still mended if he's away on a day that's left of
-this week. Its cell then becomes, say, `Clara (was Ben ✓)`.
+In the current week, a `✓`, `✔` or `✅` outside remarks pins a roommate's turn, just as `!` does. So
+`Ben ✓` stays his, and he owes nothing, even if he's away on a day that's left of the week. **Words
+aren't understood,** so `Ben done` is still mended, and becomes, say, `Clara (was Ben done)`.
+`Ben (✓)` is mended too, since its tick is in a remark.
 
 A turn whose holder is named in its row's `Remarks` stays put while it works, and the row's
 other turns are free to move. A name counts in any case, where no letter or digit touches it, so

@@ -9,8 +9,8 @@ pub type Objection = lost_row | changed_fixed_cell | holder_is_gone | unreadable
 // Each move is the first day on which it has effect, and whether they live here from then on.
 data Dates { trips: List<(Int, Int)> = [], moves: List<(Int, Bool)> = [] }
 
-// Fails if a past or pinned cell has changed, or if any other names someone who isn't home for it.
-// Both texts have to be ones that the main reader accepts.
+// Fails if a past, pinned or ticked cell has changed, or if any other names someone who isn't home
+// for it. Both texts have to be ones that the main reader accepts.
 pub fn check(old_text: Str, new_text: Str, today: Int) {
   people = dates_in(old_text)
   old_rows = rows_in(old_text)
@@ -27,10 +27,11 @@ pub fn check(old_text: Str, new_text: Str, today: Int) {
     for column, cell in row {
       new_cell = new_rows[at][column]
       is_chore = 2 <= column < heading.size and heading[column] is not "remarks"
-      if is_chore and week is some(first) and today < first + 7 and not is_pinned(row[1], cell) {
-        dates = holder_dates(people, new_cell) else continue
+      is_held = is_pinned(row[1], cell) or is_ticked(people, cell)
+      if is_chore and week is some(first) and today < first + 7 and not is_held {
+        holder = holder_key(people, new_cell) else continue
         for day in max(first, today)..first + 7 {
-          if dates.is_gone_on(day) { fail Objection.holder_is_gone }
+          if people[holder].is_gone_on(day) { fail Objection.holder_is_gone }
         }
       } else if new_cell != cell {
         fail Objection.changed_fixed_cell
@@ -50,8 +51,8 @@ fn rows_in(text: Str) -> List<List<Str>> {
 
 fn content(cell: Str) -> Text { unicode.words(cell.cut('(').0.replace("!", " ")).join(" ") }
 
-// Returns the dates of the longest name that a cell begins with, since a tick or a note may follow.
-fn holder_dates(people: Map<Text, Dates>, cell: Str) -> read Dates? {
+// Returns the key of the longest name that a cell begins with, since a tick or a note may follow.
+fn holder_key(people: Map<Text, Dates>, cell: Str) -> Text? {
   key = unicode.name_key(content(cell))
   var longest: Text? = none
   for name, _ in people {
@@ -60,7 +61,7 @@ fn holder_dates(people: Map<Text, Dates>, cell: Str) -> read Dates? {
     if name.size >= (longest?.size else 0) { longest = name }
   }
 
-  people.get(try longest)
+  longest
 }
 
 fn continues_name(c: Char) -> Bool {
@@ -75,6 +76,13 @@ fn is_pinned(week_cell: Str, own_cell: Str) -> Bool { has_pin(week_cell) or has_
 
 fn has_pin(cell: Str) -> Bool {
   unicode.trim(cell).ends_with("!") or outside_remarks(cell).has('!')
+}
+
+// The week needn't be looked at, since the main reader refuses a tick before its week has begun.
+fn is_ticked(people: Map<Text, Dates>, cell: Str) -> Bool {
+  name = holder_key(people, cell) else return false
+  outside = outside_remarks(cell)
+  ["✓", "✔", "✅"].any(tick => outside.count(tick) > name.count(tick))
 }
 
 fn outside_remarks(cell: Str) -> Text {

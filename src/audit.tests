@@ -46,17 +46,23 @@ test "a turn can't go to someone who is gone, or stay with them" {
     == :holder_is_gone
 }
 
-test "a tick or a note doesn't hide that this week's holder is gone" {
-  row = "| 11.1.2027 | {each("Ben ✓", "ben✓", "Ben on Friday (oven)", "Ben + Anna")} | |"
+test "a ticked turn can't change, and can name someone who is gone" {
+  row = "| 11.1.2027 | {each("Anna ✓", "Anna✔", "Anna (oven :) ✅")} | |"
+  expect to_ben(row) == :changed_fixed_cell
+  expect objection(row, row, "Anna away 15.1.2027") is none
+}
+
+test "a note doesn't hide that this week's holder is gone" {
+  row = "| 11.1.2027 | {each("Ben (✓)", "ben?", "Ben on Friday (oven)", "Ben + Anna")} | |"
   expect objection(row, row, "Ben away 15.1.2027") == :holder_is_gone
   expect objection(row, row, "Anna away 15.1.2027") is none
 }
 
-test "a ticked turn belongs to the longest whole name" {
+test "a turn with a note belongs to the longest whole name" {
   dates = "Mei away 15.1.2027\n roommates : Mei  Lin, Mei, # Mei Lina"
-  theirs = "| 11.1.2027 | mei lin✓ | |"
+  theirs = "| 11.1.2027 | mei lin? | |"
   expect objection(theirs, theirs, dates) is none
-  hers = "| 11.1.2027 | {each("Mei ✓", "Mei Lina", "Mei Lin's mum")} | |"
+  hers = "| 11.1.2027 | {each("Mei done", "Mei Lina", "Mei Lin's mum")} | |"
   expect objection(hers, hers, dates) == :holder_is_gone
 }
 

@@ -17,6 +17,11 @@ fn Cell.words(self) -> Text {
   if @later_text.is_empty() { @content } else { "{@content} {@later_text}" }
 }
 
+// Whether there's a tick outside the remarks, apart from any that's part of the holder's name.
+pub fn Cell.has_tick(self, name: Str) -> Bool { tick_count(@words()) > tick_count(name) }
+
+fn tick_count(text: Str) -> Int { text.char_list().count(c => c is '✓' | '✔' | '✅') }
+
 // This is what the claims mean by a pin: a ! that's outside the remarks, or that ends the cell.
 pub spec fn shows_pin(text: Str) -> Bool {
   cell = unicode.trim(text).bytes
@@ -84,7 +89,7 @@ fn holder_text(holder: Holder) -> Text {
 }
 
 // Returns an unpinned cell with a new holder and the same remarks, padded to `width` if it fits.
-// A tick or a note is about the old holder, so it's kept with their name, as another remark.
+// A note is about the old holder, so it's kept with their name, as another remark.
 pub fn rewrite(text: Str, holder: Holder, width: Int, has_note: Bool) -> Text {
   indent = unicode.split_prefix_where(text, c => c.is_space()).0
   cell = parse(text)

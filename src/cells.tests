@@ -22,7 +22,7 @@ test "a cell holds a person, an open turn or nothing" {
 }
 
 test "keeping a note never pins a cell, however its parentheses fall" {
-  var texts: List<Text> = ["Ben ✓"]
+  var texts: List<Text> = ["Ben done"]
   for _ in 0..6 {
     texts = texts.flat_map(text => ["(", ")", "!", "x"].map(mark => "{text}{mark}"))
     for text in texts.filter(text => not parse(text).is_pinned) {

@@ -738,3 +738,14 @@ test "ticked turns stay put while another of their holder's is swapped" with sce
     ])
   })
 }
+
+test "a tick that's part of a name pins nothing" with scenarios {
+  text = with_row("| 2027-01-04 | Ben |").replace("Anna", "Anna ✅")
+  with_plan(text, () => {
+    expect run_command(command).stdout
+      .starts_with("Handed over: Kitchen, week of 2027-01-04: Ben -> Anna ✅\n")
+    write_file("plan", text.replace("| Ben |", "| Anna ✅ |").replace("Ben away", "Anna ✅ away"))
+    expect run_command(command).stdout
+      .starts_with("Handed over: Kitchen, week of 2027-01-04: Anna ✅ -> Ben\n")
+  })
+}

@@ -26,9 +26,9 @@ test "a remark in the cell is kept" {
     == "| 4.1.2027 | Jörg (oven (!) too) | |"
 }
 
-test "a tick or a note is kept with the name that it followed" {
-  expect patched("| 1.1.1970 | anna✓ (oven) | |", :person("Jörg"))
-    == "| 1.1.1970 | Jörg (oven) (was anna✓) | |"
+test "a note is kept with the name that it followed" {
+  expect patched("| 1.1.1970 | anna? (oven) | |", :person("Jörg"))
+    == "| 1.1.1970 | Jörg (oven) (was anna?) | |"
   open = patched("| 1.1.1970 | Anna done | |", :open("Anna"))
   expect open == "| 1.1.1970 | OPEN, was Anna (was Anna done) | |"
   expect patched(open, :person("Jörg")) == "| 1.1.1970 | Jörg (was Anna done) | |"

@@ -1,14 +1,14 @@
 // Reads the whole file, and remembers where each turn is written.
 import unicode
 import ./calendar { Calendar, Points, Turn, days_of, is_past }
-import ./cells
+import ./cells { Cell }
 import ./ledger { Favor }
 import ./roommates { Day, Roommates, date_of }
 import ./statements { BalancePlace, Statements }
 import ./syntax { Line, Mistake, leading_name, names_in }
 
 // Where a turn is written: the index of its line, and of its cell among the parts between bars.
-// `has_note` says that the turn could change, and has a tick or a note that would have to be kept.
+// `has_note` says that the turn could change, and has a note that would have to be kept.
 pub data Place { line: Size, part: Size, heading_width: Int, has_note: Bool = false }
 
 // `places` has an item for each of the calendar's turns, and `favor_lines` for each favor.
@@ -121,7 +121,7 @@ fn read_heading(line: Line, texts: [Str]) -> List<Column> {
 
 // `texts` begins with the week's own cell, which `columns` leaves out.
 fn read_row(line: Line, texts: [Str], columns: [Column], roommates: Roommates, today: Day) -> Row {
-  claim if succeeds { keeps_pins(result.turns, texts) }
+  claim if succeeds { keeps_pins(result.turns, texts, roommates, today) }
   claim if succeeds { catches_typos(result.turns, texts, roommates, today) }
 
   // Each column has one cell, and no cell is left over.
@@ -159,9 +159,11 @@ fn read_row(line: Line, texts: [Str], columns: [Column], roommates: Roommates, t
       has_note = true
     }
 
+    if is_ticked_off(turn, cell, roommates, today) { turn.is_pinned = true }
+
     // If the turn has to be mended, its note is kept as a remark, and reads back as one.
     var place = Place { line: line.number - 1, part: at + 2, heading_width }
-    if may_change and has_note {
+    if has_note and not turn.is_fixed(today) {
       place.has_note = true
       turn.has_remark = true
     }
@@ -170,6 +172,12 @@ fn read_row(line: Line, texts: [Str], columns: [Column], roommates: Roommates, t
   }
 
   Row { line_number: line.number, week, turns }
+}
+
+// A tick pins a roommate's turn in the current week, since the chore is done.
+fn is_ticked_off(turn: Turn, cell: Cell, roommates: Roommates, today: Day) -> Bool {
+  :person(name) = turn.holder else return false
+  days_of(turn.week).has(today) and roommates.has(name) and cell.has_tick(name)
 }
 
 fn misplaced(line: Line, words: Str) -> Mistake {
@@ -188,11 +196,18 @@ fn named_in_remarks(texts: [Str], columns: [Column], roommates: Roommates) -> Li
   named
 }
 
-// Whether each turn is pinned just when its own cell or its week's cell shows a pin.
-spec fn keeps_pins(turns: [(Turn, Place)], texts: [Str]) -> Bool {
+// Whether each turn is pinned just when its own cell or its week's cell shows a pin, or it's a
+// roommate's turn of the current week and has a tick.
+spec fn keeps_pins(turns: [(Turn, Place)], texts: [Str], roommates: Roommates, today: Day) -> Bool {
   every (turn, place) in turns {
     2 <= place.part <= texts.size
-      and turn.is_pinned == (cells.shows_pin(texts[0]) or cells.shows_pin(texts[place.part - 1]))
+      and turn.is_pinned
+        == (cells.shows_pin(texts[0])
+          or cells.shows_pin(texts[place.part - 1])
+          or (turn.week <= today < turn.week + 7
+            and turn.holder is :person(name)
+            and roommates.has(name)
+            and cells.parse(texts[place.part - 1]).has_tick(name)))
   }
 }
 
