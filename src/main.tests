@@ -749,3 +749,30 @@ test "a tick that's part of a name pins nothing" with scenarios {
       .starts_with("Handed over: Kitchen, week of 2027-01-04: Anna ✅ -> Ben\n")
   })
 }
+
+test "an invisible roommate is refused" with scenarios {
+  name = each("\u{200b}", "\u{200e}")
+  text =
+    with_row("| 2027-01-11 | Ben |\nAnna away 2027-01-11").replace("Anna, Ben", "Anna, Ben,{name}")
+  with_plan(text, () => {
+    outcome = run_command(command)
+    expect outcome.exit_code == 2 and outcome.stdout == ""
+    expect outcome.stderr.starts_with(
+      "mend-chores: plan:1: a name needs at least one letter or digit"
+    )
+    expect read_file("plan") == text
+  })
+}
+
+test "a name can be in any script, and a last comma can have spaces after it" with scenarios {
+  text = "Roommates: Anna, 美玲, \nAnna away 2027-01-11\n| Week | Kitchen (3) |\n"
+    + "| 2027-01-04 | Anna ✓ |\n| 2027-01-11 | Anna |\n"
+  with_plan(text, () => {
+    expect run_command(command) == success([
+      "Handed over: Kitchen, week of 2027-01-11: Anna -> 美玲",
+      "Favor: Anna owes 美玲 3",
+      "Balance: Anna owes 3, 美玲 is due 3",
+      "Saved.",
+    ])
+  })
+}
