@@ -90,3 +90,29 @@ test "a favor needs two roommates and a number" {
     == "2: 'cake' isn't a whole number of points from 0 to 1000000"
   expect mistake_in("Balance:\nBalance:") == "3: there's already a 'Balance:' line"
 }
+
+// Whether listing this adds a roommate.
+fn is_listed(name: Str) -> Bool {
+  found = read_text("Roommates: {name}") catch _ { return false }
+  found.roommates.size == 3
+}
+
+test "no character that can't be seen makes a roommate" {
+  var unseen = List<Char>()
+  for code in 0..=0x10ffff {
+    c = Char.of(u32(code)) else continue
+    if unicode.is_default_ignorable(c) or unicode.char_width(c) == 0 { unseen.push(c) }
+  }
+
+  expect unseen.size > 4000
+  expect unseen.filter(c => is_listed("{c}")).map(c => Int(c).hex(4)).first_items(3) == []
+}
+
+test "signs make no name, and one letter or digit among them does" (picks: List<u8>) {
+  signs: List<Text> = ["?", ".", "=", "✓", "🙂", " ", "\u{200b}", "\u{301}", "\u{2800}", "\u{3164}"]
+  name = picks.map(pick => copy signs[pick % signs.size]).join("")
+  expect not is_listed(name)
+  for letter in ["a", "Ж", "美", "ع", "7", "\u{663}"] {
+    expect is_listed("{name}{letter}") and is_listed("{letter}{name}")
+  }
+}
