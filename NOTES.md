@@ -84,7 +84,7 @@ None.
   would be overwritten. The balance can be out of date, and name someone who isn't listed.
 - So that no line goes unread, the file is refused if one has a break in it other than LF or CR LF.
 - Names ignore case. A name can't contain `| ! ( ) : , #`, a byte-order mark, or the words away,
-  moves, owes, open or -.
+  moves, owes, open or -. An invisible letter, such as a Hangul filler, doesn't count as a letter.
 - A past or pinned cell can hold any text. In the current week, a tick or a note can follow the name
   that a cell begins with, but not `OPEN`, `OPEN, was Ben` or `-`. Elsewhere, a name that isn't
   listed is a mistake.

@@ -60,7 +60,7 @@ which gives its number and changes nothing.
 
 | Line | Meaning |
 |-|-|
-| `Roommates: Anna, Ben, Emil, Fatima` | Everyone, including those who are leaving or yet to arrive |
+| `Roommates: Anna, Ben, Emil, Fatima` | Everyone, including those who are leaving or yet to arrive. A name needs a letter or a digit, of any script |
 | `Anna away 2027-01-11 to 2027-01-15` | Both days are included. For one day, give one date |
 | `Emil moves out 2027-01-31` | His last day. He can move in again later, as after a sublet |
 | `Fatima moves in 2027-02-01` | Her first day |

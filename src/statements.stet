@@ -94,10 +94,20 @@ fn add_roommates(edit roommates: Roommates, names: Str, line: Line) {
   for typed in names.split(',') {
     name = single_spaced(typed)
     if name.is_empty() { continue }
+    if not name.chars.any(is_letter_or_digit) { fail line.mistake(needs_letter(name)) }
     if not is_usable_name(name) { fail line.mistake("'{name}' can't be used as a name") }
     if listed_name(roommates, name) is not none { fail line.mistake("'{name}' is listed twice") }
     roommates[name] = Roommate {}
   }
+}
+
+// Unicode counts the Hangul fillers as letters, though they can't be seen.
+fn is_letter_or_digit(c: Char) -> Bool {
+  (unicode.is_letter(c) or unicode.is_digit(c)) and not unicode.is_default_ignorable(c)
+}
+
+fn needs_letter(name: Str) -> Text {
+  "a name needs at least one letter or digit, and '{name}' has none (it may be invisible)"
 }
 
 fn is_usable_name(name: Str) -> Bool {

@@ -67,7 +67,8 @@ test "an absence or a move that got joined to the balance isn't overwritten" {
 }
 
 test "a balance can be out of date, and name someone who is no longer listed" {
-  summary = each("", " all  even # hi", " Ute Marie owes 2000000, Anna is due 1")
+  summary =
+    each("", " all  even # hi", " Ute Marie owes 2000000, Anna is due 1", " \u{200b} is due 3")
   expect mistake_in("Balance:{summary}") == "no mistake"
 }
 
@@ -101,7 +102,10 @@ test "no character that can't be seen makes a roommate" {
   var unseen = List<Char>()
   for code in 0..=0x10ffff {
     c = Char.of(u32(code)) else continue
-    if unicode.is_default_ignorable(c) or unicode.char_width(c) == 0 { unseen.push(c) }
+
+    // A Hangul vowel or final can be seen. It has no width because it shares its syllable's.
+    has_no_width = unicode.char_width(c) == 0 and unicode.script(c) is not :hangul
+    if has_no_width or unicode.is_default_ignorable(c) { unseen.push(c) }
   }
 
   expect unseen.size > 4000
