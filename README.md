@@ -160,14 +160,18 @@ means: `Ben's birthday` holds his turn too.
 **Proved of the reader,** when it accepts a file:
 - Once a row is split into cells and matched with its heading, it has one cell for each column.
 - A turn is pinned just when its own cell or its week's cell has a `!` that ends the cell or is
-  outside its remarks.
+  outside its remarks, or it's a roommate's turn of the current week in which a tick was found.
+  Finding the tick is only tested.
 - A remark ends at the parenthesis that closes it, or else at its first smiley, or else with the
   cell. Telling a smiley from a parenthesis is only tested.
 - A turn that isn't past or pinned never belongs to an unlisted name.
+- A chore's cell that isn't past or pinned is only skipped if just a `-`, or no text, was found
+  outside its remarks. Cutting that text out of the cell is only tested.
 - Once someone's moving dates are read, each tenancy runs from a move in to the next move out, and
   no move is left out.
 
-Finding the turns in the table is only tested, and the proofs say nothing of one that's missed.
+Finding the table's rows and chores, and gathering the rows' turns, are only tested. The proofs say
+nothing of a turn that's missed there.
 
 **Checked on every run,** before saving. If either check fails, that's a bug in the program, which
 stops with exit code 101 and leaves the file as it was.

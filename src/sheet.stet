@@ -123,6 +123,7 @@ fn read_heading(line: Line, texts: [Str]) -> List<Column> {
 fn read_row(line: Line, texts: [Str], columns: [Column], roommates: Roommates, today: Day) -> Row {
   claim if succeeds { keeps_pins(result.turns, texts, roommates, today) }
   claim if succeeds { catches_typos(result.turns, texts, roommates, today) }
+  claim if succeeds { skips_no_turn(result, texts, columns, today) }
 
   // Each column has one cell, and no cell is left over.
   claim if succeeds { texts.size - 1 == columns.size }
@@ -212,7 +213,7 @@ spec fn keeps_pins(turns: [(Turn, Place)], texts: [Str], roommates: Roommates, t
 }
 
 // Whether each turn that could change names a roommate or nobody. Until its week begins, that name
-// has to be all that its cell says, apart from a remark.
+// has to be all that its cell says, apart from remarks.
 spec fn catches_typos(
   turns: [(Turn, Place)],
   texts: [Str],
@@ -224,7 +225,23 @@ spec fn catches_typos(
       roommates.has(name)
         and 2 <= place.part <= texts.size
         and (turn.week <= today
-          or cells.parse(texts[place.part - 1]).holder(roommates) == turn.holder)
+          or (cells.parse(texts[place.part - 1]).holder(roommates) == turn.holder
+            and cells.parse(texts[place.part - 1]).later_text.is_empty()))
     }
   }
 }
+
+// Whether each chore's cell that could change is a turn, or has just a - or nothing outside its
+// remarks.
+spec fn skips_no_turn(row: Row, texts: [Str], columns: [Column], today: Day) -> Bool {
+  columns.size < texts.size and every at, column in columns {
+    column is :remarks
+      or row.week + 7 <= today
+      or cells.shows_pin(texts[0])
+      or cells.shows_pin(texts[at + 1])
+      or says_no_turn(cells.parse(texts[at + 1]))
+      or any (_, place) in row.turns { place.part == at + 2 }
+  }
+}
+
+spec fn says_no_turn(cell: Cell) -> Bool { cell.content is "" | "-" and cell.later_text.is_empty() }
