@@ -86,9 +86,8 @@ optional, unless the last cell is empty.
 | `OPEN, was Anna` | Nobody could do it. Each run tries again, starting with Anna |
 
 One day away frees you for the whole week. If you'll do the chore anyway, pin it, and if you've
-done it, tick it.
-If you were due points for taking a turn, and it then stays open, that favor isn't canceled. Delete
-its line by hand.
+done it, tick it. If you were due points for taking a turn, and it then stays open, that favor isn't
+canceled. Delete its line by hand.
 
 Put the name first. `(for Anna) Ben` and `- (holidays) Ben` are refused in this week or a later one.
 If such a cell is past or pinned, it's no turn.
@@ -177,16 +176,19 @@ nothing of a turn that's missed there.
 stops with exit code 101 and leaves the file as it was.
 - The new text reads back as the planned turns and favors. After sharing, the favors are just those
   that mending left. Favors are only crossed off by `--pay-back`, when every balance is zero.
-- A second reader, which shares none of the first one's code, finds no change in a past or pinned
-  cell, and nobody in any other turn who is away or doesn't live here. It can't notice a rule that
-  both readers get wrong, or someone who is wrongly taken to be gone.
+- A second reader, which shares none of the first one's code, finds no change in a past, pinned or
+  ticked cell, and nobody in any other turn who is away or doesn't live here. It can't notice a rule
+  that both readers get wrong, or someone who is wrongly taken to be gone.
 
 **Only tested:**
 - Reading lines, names, dates and today's date, finding the turns, and that a good file is accepted.
   Generated households are typed in many ways, and have to read back as they were meant. That
   includes whose turn a ticked cell is, and whom a row's remarks name.
-- That a tick or a note on this week's turn makes no difference to the report, and is kept if the
-  turn is mended.
+- That a tick on this week's turn gives the same report as a `!`, and any other note the same as
+  none.
+- That a mended cell keeps its remarks and its note whole. Jumbles of parentheses, smileys, pins and
+  ticks are compared with a plain reader's view of them.
+- That a name with no letter or digit is refused.
 - That a lost or extra bar, or a column that's only in the heading, gets the file refused at that
   row. Only the cells are counted, so a lost bar and an extra one in the same row go unnoticed.
 - That earlier turns choose first, how ties fall, that an open turn goes back to its owner first,
