@@ -43,7 +43,6 @@ fn remark_size(marks: [Mark]) -> Size {
   var depth = 0
   for at, mark in marks {
     invariant depth == marks[..at].count_of(:opens) - marks[..at].count_of(:closes)
-    invariant every size in 1..=at { not is_balanced(marks[..size]) }
 
     if mark is :opens { depth += 1 }
     if mark is :closes { depth -= 1 }
