@@ -1,34 +1,27 @@
 # Notes
 
-## Open questions
-None.
-
 ## Rules that must always hold
-1. Past weeks and pinned turns never change.
+1. Past weeks, pinned turns and turns that are ticked this week never change. A turn earns its
+   holder the same points with or without a tick or a note after the name.
 2. Nobody is given a chore while they're away or outside their tenancy.
-3. No turn is dropped: one that nobody can do is marked open, and no other is.
-4. The effort points owed and due sum to zero.
-5. Our remarks and layout survive. Only the favors and the cells with a new holder change, and a
-   file that can't be understood or saved stays as it was.
-6. Without `--share` or `--pay-back`, a calendar that works is left alone. Running the same command
-   again on the same day changes nothing.
+3. No turn is dropped. An unpinned cell of this week or a later one that names a roommate outside
+   its remarks is read as a turn, or else refused. A turn that nobody can do is marked open, and no
+   other is.
+4. The effort points owed and due sum to zero, and the new favors match the effort that changed
+   hands in mending or paying back.
+5. Remarks and layout survive. Only the favors and the cells with a new holder change. Such a cell
+   keeps its remarks and its note whole, and reads back as its new holder's, unpinned.
+6. A file that can't be understood or saved stays as it was. That includes one in which a row's
+   cells don't match its heading.
 7. A turn that works only moves in a swap or a chain that mends a broken one, or as a spare turn for
-   `--share` or `--pay-back`. Swaps come before chains, and chains before handovers. The report
-   lists just the turns that changed hands.
-8. The new favors match the effort that changed hands in mending or paying back.
-9. A past or pinned turn counts the same with or without a tick or a note after the name, and its
-   cell never changes.
-10. A file in which a row's cells don't match its heading is never changed.
-11. A working turn whose holder is named in its row's remarks never moves.
-12. Sharing only gives turns to the person named, never takes them above their share, and changes
+   `--share` or `--pay-back`, and never if its holder is named in its row's remarks. So without
+   those options, a calendar that works is left alone.
+8. Swaps come before chains, and chains before handovers.
+9. The report lists just the turns that changed hands.
+10. Running the same command again on the same day changes nothing.
+11. Sharing only gives turns to the person named, never takes them above their share, and changes
     nobody's balance.
-13. Paying back never moves anyone's balance away from zero, or past it.
-14. This week's turn earns its holder the same points, with or without a tick or a note.
-15. Allowing those ticks and notes changes no turn, favor or report of a file that has none.
-16. A mended cell keeps its remarks and its note whole, and reads back as its new holder's, unpinned.
-17. An unpinned cell of this week or a later one that names a roommate outside its remarks is read
-    as a turn or refused, and never skipped.
-18. A turn that's ticked this week never changes.
+12. Paying back never moves anyone's balance away from zero, or past it.
 
 ## Other rules
 - A week is past once its seventh day is over. In the current week, only today and later days count.
