@@ -1,5 +1,6 @@
-// Today is 13 January 2027, which is a Wednesday.
-const today = 20_831
+import ./helpers { monday }
+
+const today = monday + 9  // Wednesday, 13 January
 
 // Audits a file in which the row `was` has become the row `now`.
 fn objection(was: Str, now: Str, dates: Str = "") -> Objection? {

@@ -1,10 +1,10 @@
+import ./helpers { monday }
 import ./sheet
-import ./syntax
 
 // Mends a calendar on 6 January 2027, and returns the favors that this adds.
 fn favors_for(rows: [Str], statements: Str) -> List<Text> {
   heading = "| Week | Bath (4) | Kitchen (3) | Trash (1) |"
-  today = syntax.parse_day("6.1.2027") else panic("that's a date")
+  today = monday + 2
   found =
     sheet.read("Roommates: Anna, Ben, Clara\n{statements}\n{heading}\n{rows.join("\n")}", today)
   plan = mending.mend(found.calendar, today)

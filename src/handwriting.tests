@@ -3,13 +3,12 @@
 import random { Rng }
 import unicode
 import ./calendar { Holder }
-import ./household { Cell, Household, cell_count, chores, date, first_day, monday, names }
+import ./helpers { date, monday, one_of }
+import ./household { Cell, Household, cell_count, chores, first_day, names }
 import ./model
 import ./revision { Request, revise }
 import ./roommates { Period }
 import ./sheet
-
-fn one_of(edit rng: Rng, choices: [Text]) -> Text { choices[rng.below(choices.size)] }
 
 fn gap(edit rng: Rng) -> Text { one_of(edit rng, [" ", " ", "  ", "\t", "\u{a0}"]) }
 

@@ -1,7 +1,8 @@
 // Runs the program on households that have been in use for a while, and compares its whole file and
 // its whole report with the model's.
 import random { Rng }
-import ./household { Household, cell_count, monday, names, week_count }
+import ./helpers { monday, one_of }
+import ./household { Household, cell_count, names, week_count }
 import ./model
 import ./revision { Request, revise }
 import ./syntax { Mistake }
@@ -89,9 +90,7 @@ fn apply(edit house: Household, change: Edit, edit rng: Rng) {
 // Makes a few edits, lets up to a week go by, and runs the program. `check_run` shows that `house`
 // is written just as the program left the file, so editing one is like editing the other.
 fn edit_and_run(edit house: Household, choices: [Edit], edit rng: Rng) {
-  for _ in 0..rng.below(5) {
-    apply(edit house, choices[rng.below(choices.size)], edit rng)
-  }
+  for _ in 0..rng.below(5) { apply(edit house, one_of(edit rng, choices), edit rng) }
 
   house.today += rng.below(8)
   house = check_run(house).house
@@ -137,7 +136,7 @@ test "paying back agrees with the model, and often moves turns" {
 }
 
 fn draw_request(edit rng: Rng) -> Request {
-  if rng.chance(0.5) { :share(names[rng.below(names.size)]) } else { :pay_back }
+  if rng.chance(0.5) { :share(one_of(edit rng, names)) } else { :pay_back }
 }
 
 test "a file that's edited and evened out for weeks agrees with the model each time" (seed: u64) {
@@ -146,9 +145,7 @@ test "a file that's edited and evened out for weeks agrees with the model each t
     request = draw_request(edit rng)
     house = check_run(house, request).house
     expect not revise(house.written(), monday + house.today, request).is_changed
-    for _ in 0..rng.below(5) {
-      apply(edit house, Edit.all[rng.below(Edit.all.size)], edit rng)
-    }
+    for _ in 0..rng.below(5) { apply(edit house, one_of(edit rng, Edit.all), edit rng) }
 
     house.today += rng.below(5)
   }
@@ -196,9 +193,9 @@ test "whatever is added to the end of a line is kept, or else the file is refuse
     .lines()
     .map(line => copy line)
   for at in 0..lines.size {
-    added = additions[rng.below(additions.size)]
+    added = one_of(edit rng, additions)
     var edited = copy lines
-    edited[at].add(["", " ", ", "][rng.below(3)] + added)
+    edited[at].add(one_of(edit rng, ["", " ", ", "]) + added)
     revised = revise(edited.join("\n"), monday + house.today) catch _ { continue }
     expect revised.text.contains(added)
   }

@@ -1,18 +1,14 @@
 // A household and its calendar as plain numbers, which tests draw at random and write out as a
-// file. It uses none of the program's own reading or rules.
+// file. It uses none of the program's own reading or rules. People are indexes into `names`, and
+// days are counted from `helpers.monday`.
 import random { Rng }
-import time
+import ./helpers { date, one_of }
 
 pub const names = ["Anna", "Ben", "Clara", "Jörg Peter"]
 pub const chores = ["Kitchen", "Bath", "Trash"]
 pub const week_count = 7
 pub const cell_count = 3 * week_count
 pub const day_count = 7 * week_count
-
-// People are indexes into `names`, and days are counted from this one, 4 January 2027.
-pub const monday = 20_822
-
-pub fn date(day: Int) -> time.Date { time.Date.from_day_number(monday + day) }
 
 // Cells are counted row by row.
 pub fn first_day(at: Int) -> Int { at / 3 * 7 }
@@ -139,7 +135,7 @@ pub fn Household.draw_notes(edit self, edit rng: Rng) {
     if @today < first_day(at) or rng.chance(0.5) { continue }
     edit cell = @cells[at]
     if cell.owner is none or cell.is_open { continue }
-    cell.note = notes[rng.below(notes.size)]
+    cell.note = one_of(edit rng, notes)
     cell.kept_note = ""
   }
 }
@@ -156,7 +152,7 @@ fn Household.draw_holidays(edit self, edit rng: Rng) {
   for who in people[1..3] { @trips.push(Trip { who, first, last: first + rng.below(9) }) }
   for at in 0..cell_count {
     if @cells[at].owner == people[3] and not (first <= first_day(at) <= last) {
-      @cells[at].owner = people[rng.below(3)]
+      @cells[at].owner = one_of(edit rng, people[..3])
     }
   }
 }

@@ -1,17 +1,13 @@
-import ./roommates { date_of }
+import ./helpers { date, monday }
 import ./sheet
-import ./syntax
-
-const first_week = syntax.parse_day("4.1.2027") else panic("that's a date")
 
 // Mends a calendar whose weeks run from Monday 4 January 2027, and returns its rows. Rows
 // are separated by slashes, and the chores are worth 3 and 1 points. Today is in the first week.
-fn mended(rows: Str, dates: Str, today: Str = "6.1.2027") -> Text {
+fn mended(rows: Str, dates: Str, today: Day = monday + 2) -> Text {
   var text = "Roommates: Anna, Ben, Clara\n{dates}\n| Week | Kitchen (3) | Trash (1) |\n"
-  for at, row in rows.split('/').list() { text.add("| {date_of(first_week + 7 * at)} | {row} |\n") }
-  day = syntax.parse_day(today) else panic("today is a date")
-  calendar = sheet.read(text, day).calendar
-  holders = mend(calendar, day).holders
+  for at, row in rows.split('/').list() { text.add("| {date(7 * at)} | {row} |\n") }
+  calendar = sheet.read(text, today).calendar
+  holders = mend(calendar, today).holders
   var weeks = List<Text>()
   for week in calendar.weeks {
     var names = List<Text>()
@@ -33,7 +29,7 @@ fn shown(holder: Holder) -> Text {
 }
 
 test "a turn goes to whoever has done the least by points, and not by turns" {
-  expect mended("Ben | Clara / - | Clara / Anna | -", "Anna away 20.1.2027", today: "18.1.2027")
+  expect mended("Ben | Clara / - | Clara / Anna | -", "Anna away 20.1.2027", today: monday + 14)
     == "Ben Clara / Clara / Clara"
 }
 
@@ -55,7 +51,7 @@ test "a newcomer takes a share of a leaver's turns, and doesn't catch up on the 
 }
 
 test "past weeks and pinned turns stay, even if their holder is away" {
-  expect mended("Anna | - / Anna! | Anna", "Anna away 1.1.2027 to 1.2.2027", today: "11.1.2027")
+  expect mended("Anna | - / Anna! | Anna", "Anna away 1.1.2027 to 1.2.2027", today: monday + 7)
     == "Anna / Anna Ben"
 }
 

@@ -1,42 +1,44 @@
+import ./helpers { monday }
+
 const top = "Roommates: Anna, Jörg\n| Week | Kitchen (3) | Remarks |\n"
 
 // Gives the only turn in the row a new holder, and returns the row.
 fn patched(row: Str, holder: Holder) -> Text {
   text = top + row
-  patch(text, sheet.read(text, 0), [holder]).trim_prefix(top)
+  patch(text, sheet.read(text, monday), [holder]).trim_prefix(top)
 }
 
 test "a new name keeps the bars in line" {
-  expect patched("| 4.1.2027 | Anna        | hi |\n", :person("Jörg"))
-    == "| 4.1.2027 | Jörg        | hi |\n"
-  expect patched("  |4.1.2027|Anna|hi", :person("Jörg")) == "  |4.1.2027|Jörg|hi"
+  expect patched("| 11.1.2027 | Anna        | hi |\n", :person("Jörg"))
+    == "| 11.1.2027 | Jörg        | hi |\n"
+  expect patched("  |11.1.2027|Anna|hi", :person("Jörg")) == "  |11.1.2027|Jörg|hi"
 }
 
 test "a row with no closing bar isn't given one" {
-  text = "Roommates: Anna, Jörg\n| Week | Bath (2) |\n  |4.1.2027|Anna"
-  expect patch(text, sheet.read(text, 0), [:person("Jörg")]) == text.replace("|Anna", "|Jörg")
+  text = "Roommates: Anna, Jörg\n| Week | Bath (2) |\n  |11.1.2027|Anna"
+  expect patch(text, sheet.read(text, monday), [:person("Jörg")]) == text.replace("|Anna", "|Jörg")
 }
 
 test "a table that's lined up with tabs keeps them" {
-  expect patched("|\t4.1.2027\t|\tAnna\t\t||", :person("Jörg")) == "|\t4.1.2027\t|\tJörg\t\t||"
+  expect patched("|\t11.1.2027\t|\tAnna\t\t||", :person("Jörg")) == "|\t11.1.2027\t|\tJörg\t\t||"
 }
 
 test "a remark in the cell is kept" {
-  expect patched("| 4.1.2027 | Anna (oven (!) too) | |", :person("Jörg"))
-    == "| 4.1.2027 | Jörg (oven (!) too) | |"
+  expect patched("| 11.1.2027 | Anna (oven (!) too) | |", :person("Jörg"))
+    == "| 11.1.2027 | Jörg (oven (!) too) | |"
 }
 
 test "a note is kept with the name that it followed" {
-  expect patched("| 1.1.1970 | anna? (oven) | |", :person("Jörg"))
-    == "| 1.1.1970 | Jörg (oven) (was anna?) | |"
-  open = patched("| 1.1.1970 | Anna done | |", :open("Anna"))
-  expect open == "| 1.1.1970 | OPEN, was Anna (was Anna done) | |"
-  expect patched(open, :person("Jörg")) == "| 1.1.1970 | Jörg (was Anna done) | |"
+  expect patched("| 4.1.2027 | anna? (oven) | |", :person("Jörg"))
+    == "| 4.1.2027 | Jörg (oven) (was anna?) | |"
+  open = patched("| 4.1.2027 | Anna done | |", :open("Anna"))
+  expect open == "| 4.1.2027 | OPEN, was Anna (was Anna done) | |"
+  expect patched(open, :person("Jörg")) == "| 4.1.2027 | Jörg (was Anna done) | |"
 }
 
 test "a note is gathered from between the remarks, which keep their own spacing" {
-  expect patched("| 1.1.1970 | Anna did (a)(b)  (c)it(d) twice | |", :person("Jörg"))
-    == "| 1.1.1970 | Jörg (a)(b)  (c) (d) (was Anna did it twice) | |"
+  expect patched("| 4.1.2027 | Anna did (a)(b)  (c)it(d) twice | |", :person("Jörg"))
+    == "| 4.1.2027 | Jörg (a)(b)  (c) (d) (was Anna did it twice) | |"
 }
 
 test "a kept note stays inside its parentheses, whatever it has in it" {
@@ -46,24 +48,25 @@ test "a kept note stays inside its parentheses, whatever it has in it" {
     ("Anna done (oven", "Jörg (oven (was Anna done)"),
     ("Anna :( (oven! too", "Jörg (was Anna :( ) (oven! too"),
   ] {
-    expect patched("| 1.1.1970 | {typed} | |", :person("Jörg")) == "| 1.1.1970 | {expected} | |"
+    expect patched("| 4.1.2027 | {typed} | |", :person("Jörg")) == "| 4.1.2027 | {expected} | |"
   }
 }
 
 test "an open turn makes room for its mark, and gives it back" {
-  closed = "| 4.1.2027 | Anna        | hi |"
-  open = "| 4.1.2027 | OPEN, was Anna | hi |"
+  closed = "| 11.1.2027 | Anna        | hi |"
+  open = "| 11.1.2027 | OPEN, was Anna | hi |"
   expect patched(closed, :open("Anna")) == open
   expect patched(open, :person("Anna")) == closed
 }
 
 test "a cell that doesn't change isn't tidied" {
-  expect patched("| 4.1.2027 |anna  (x) | |", :person("Anna")) == "| 4.1.2027 |anna  (x) | |"
+  expect patched("| 11.1.2027 |anna  (x) | |", :person("Anna")) == "| 11.1.2027 |anna  (x) | |"
 }
 
 test "a byte-order mark and Windows line endings are kept" {
-  text = "\u{feff}Roommates: Anna, Jörg\r\n| Week | Bath (2)\r\n| 4.1.2027 | Anna\r\n"
-  expect patch(text, sheet.read(text, 0), [:person("Jörg")]) == text.replace("| Anna", "| Jörg")
+  text = "\u{feff}Roommates: Anna, Jörg\r\n| Week | Bath (2)\r\n| 11.1.2027 | Anna\r\n"
+  expect patch(text, sheet.read(text, monday), [:person("Jörg")])
+    == text.replace("| Anna", "| Jörg")
 }
 
 const favor = Favor { debtor: "Anna", creditor: "Jörg", points: 3, reason: "Kitchen" }
@@ -72,7 +75,7 @@ const favor = Favor { debtor: "Anna", creditor: "Jörg", points: 3, reason: "Kit
 fn with_favors(ending: Str, new_favors: [Favor]) -> Text {
   newline = each("\n", "\r\n")
   text = (top + ending).replace("\n", newline)
-  new_text = patch(text, sheet.read(text, 0), [], new_favors)
+  new_text = patch(text, sheet.read(text, monday), [], new_favors)
   expect new_text.count("\n") == new_text.count(newline)
   new_text.replace(newline, "\n").trim_prefix(top)
 }
@@ -100,7 +103,7 @@ test "an indented balance stays indented when a favor goes above it" {
 
 test "a byte-order mark stays first when a favor goes above the balance" {
   text = "\u{feff}Balance: all even\n{top}"
-  expect patch(text, sheet.read(text, 0), [], [favor])
+  expect patch(text, sheet.read(text, monday), [], [favor])
     == "\u{feff}Anna owes Jörg 3  # Kitchen\nBalance: Anna owes 3, Jörg is due 3\n{top}"
 }
 
@@ -118,5 +121,5 @@ test "a favor is crossed off at its first word, wherever it is" {
     "\u{feff}*anna  owes Jörg 1\n{top}Balance:\n\t\u{a0}*Jörg owes Anna 1 # hi \n# Anna owes Jörg 2"
   marked = lines.replace("\n", each("\n", "\r\n"))
   text = marked.replace("*", "")
-  expect cross_off(text, sheet.read(text, 0)) == marked.replace("*", "# paid: ")
+  expect cross_off(text, sheet.read(text, monday)) == marked.replace("*", "# paid: ")
 }

@@ -1,4 +1,4 @@
-import ./household { monday }
+import ./helpers { monday }
 import ./revision { Revision, revise }
 
 const top = "Roommates: Anna, Ben, Clara\n| Week | Kitchen (3) |\n"

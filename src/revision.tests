@@ -1,6 +1,6 @@
 // Writes out generated apartments, mends them, and judges the text that comes back. The judging
 // uses none of the program's own reading or rules.
-import time
+import ./helpers { date, monday }
 
 type Who = Int where 0 <= it <= 3
 type Offset = Int where 0 <= it < 42  // Days from the start of the first of six weeks.
@@ -23,9 +23,6 @@ data Apartment {
 
 const names = ["Anna", "Ben", "Clara", "Jörg"]
 const efforts = [3, 1]
-const monday = 20_822  // 4 January 2027
-
-fn date(offset: Int) -> time.Date { time.Date.from_day_number(monday + offset) }
 
 // Every cell is wide enough for whatever is put in it.
 fn Apartment.written(self, holders: [Text]) -> Text {

@@ -1,23 +1,27 @@
-const week = Period { first: 10, last: 16 }
+import ./helpers { monday }
 
-fn away(first: Int, last: Int) -> Roommate { Roommate { absences: [Period { first, last }] } }
+fn days(first: Int, last: Int) -> Period { Period { first: monday + first, last: monday + last } }
 
-fn tenant(first: Int, last: Int) -> Roommate { Roommate { tenancies: [Period { first, last }] } }
+const week = days(0, 6)
+
+fn away(first: Int, last: Int) -> Roommate { Roommate { absences: [days(first, last)] } }
+
+fn tenant(first: Int, last: Int) -> Roommate { Roommate { tenancies: [days(first, last)] } }
 
 test "one day away is enough to miss a week" {
-  expect away(0, 9).is_home_throughout(week) and away(17, 20).is_home_throughout(week)
-  day = each(10..=16)
+  expect away(-10, -1).is_home_throughout(week) and away(7, 10).is_home_throughout(week)
+  day = each(0..=6)
   expect not away(day, day).is_home_throughout(week)
 }
 
 test "a tenancy includes the days of both moves" {
-  expect tenant(10, 16).is_home_throughout(week)
-  expect not tenant(11, 99).is_home_throughout(week) and not tenant(0, 15).is_home_throughout(week)
-  expect tenant(16, 99).is_tenant_during(week) and tenant(0, 10).is_tenant_during(week)
-  expect not tenant(17, 99).is_tenant_during(week) and not tenant(0, 9).is_tenant_during(week)
+  expect tenant(0, 6).is_home_throughout(week)
+  expect not tenant(1, 99).is_home_throughout(week) and not tenant(-10, 5).is_home_throughout(week)
+  expect tenant(6, 99).is_tenant_during(week) and tenant(-10, 0).is_tenant_during(week)
+  expect not tenant(7, 99).is_tenant_during(week) and not tenant(-10, -1).is_tenant_during(week)
 }
 
 test "two tenancies with no gap cover a week together" {
-  tenancies: List<Period> = [Period { first: 0, last: 12 }, Period { first: 13, last: 99 }]
+  tenancies: List<Period> = [days(-10, 2), days(3, 99)]
   expect Roommate { tenancies }.is_home_throughout(week)
 }

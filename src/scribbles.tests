@@ -1,7 +1,7 @@
 // Fills one cell with every short jumble of marks, and with longer ones at random. A plain reader,
 // written from README.md, says what each cell means. It shares no code with the program.
 import random { Rng }
-import ./household { monday }
+import ./helpers { monday, one_of }
 import ./revision { revise }
 import ./sheet
 
@@ -66,7 +66,7 @@ fn jumbles(count: Int) -> List<Text> {
 
 fn draw_jumble(edit rng: Rng) -> Text {
   choices = marks + rarer_marks
-  List.filled_by(rng.below(14), _ => copy choices[rng.below(choices.size)]).join("")
+  List.filled_by(rng.below(14), _ => one_of(edit rng, choices)).join("")
 }
 
 // Ben is away in both weeks, which are this one and the next.

@@ -1,4 +1,4 @@
-import ./household { date, monday }
+import ./helpers { date, monday }
 import ./sheet
 
 // Each week has one chore, which is pinned and open.

@@ -1,4 +1,4 @@
-import ./household { date, monday }
+import ./helpers { date, monday }
 import ./report
 import ./sheet
 

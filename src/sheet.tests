@@ -1,34 +1,36 @@
-// The rows begin on line 3. Today is 1970-01-12, which is day 11.
+import ./helpers { monday }
+
+// The rows begin on line 3.
 fn with_rows(rows: Str) -> Sheet {
-  read("Roommates: Anna, Ben\n| Week | Kitchen (3) | Trash (1) | Remarks |\n{rows}", 11)
+  read("Roommates: Anna, Ben\n| Week | Kitchen (3) | Trash (1) | Remarks |\n{rows}", monday)
 }
 
 fn mistake_in(text: Str) -> Text {
-  _ = read(text, 11) catch mistake { return "{mistake.line_number}: {mistake.message}" }
+  _ = read(text, monday) catch mistake { return "{mistake.line_number}: {mistake.message}" }
   "no mistake"
 }
 
 test "a row has a turn for each cell with a name" {
-  sheet = with_rows("|---|:-:|\n| 1970-01-12 | - | ben (for Anna) | party! #1 |")
+  sheet = with_rows("|---|:-:|\n| 2027-01-04 | - | ben (for Anna) | party! #1 |")
   expect sheet.calendar.turns
-    == [Turn { week: 11, chore: "Trash", effort: 1, holder: :person("Ben"), has_remark: true }]
+    == [Turn { week: monday, chore: "Trash", effort: 1, holder: :person("Ben"), has_remark: true }]
   expect sheet.places == [Place { line: 3, part: 3, heading_width: 11 }]
 }
 
 test "a ! after the date pins the whole week" {
   turns =
-    with_rows("| 1970-01-12! | Anna | Ben | hi\n| 1970-01-19 | Anna! | Ben | |").calendar.turns
+    with_rows("| 2027-01-04! | Anna | Ben | hi\n| 2027-01-11 | Anna! | Ben | |").calendar.turns
   expect turns.map(turn => turn.is_pinned) == [true, true, true, false]
 }
 
 test "a week's pin can stand between two remarks" {
-  turns = with_rows("| 1970-01-12 (party)! (landlord) | Anna | Ben | |").calendar.turns
+  turns = with_rows("| 2027-01-04 (party)! (landlord) | Anna | Ben | |").calendar.turns
   expect turns.map(turn => turn.is_pinned) == [true, true]
 }
 
 test "rows can be in any order, and under several headings" {
-  sheet = with_rows("| 1970-01-26 | Anna | | |\n\n| Week | Windows (5) |\n| 1970-01-12 | Ben |")
-  expect sheet.calendar.weeks == [11, 25]
+  sheet = with_rows("| 2027-01-18 | Anna | | |\n\n| Week | Windows (5) |\n| 2027-01-04 | Ben |")
+  expect sheet.calendar.weeks == [monday, monday + 14]
   expect sheet.calendar.turns.map(turn => turn.chore) == ["Windows", "Kitchen"]
   expect sheet.places == [
     Place { line: 5, part: 2, heading_width: 13 },
@@ -40,28 +42,28 @@ test "each Remarks cell of a row is searched for names, and no other cell is" {
   text = """
     Roommates: Anna, Ben, Mei Lin
     | Week             | Remarks | Bath (4)       | Remarks | Remarks |
-    | 1970-01-19       | ask Ben | Anna           | or anna |         |
-    | 1970-01-26 (Ben) |         | Anna (for Ben) | Mei     | Lin     |
+    | 2027-01-11       | ask Ben | Anna           | or anna |         |
+    | 2027-01-18 (Ben) |         | Anna (for Ben) | Mei     | Lin     |
     """
-  expect read(text, 11).calendar.turns.map(turn => turn.named_in_row) == [["Ben", "Anna"], []]
+  expect read(text, monday).calendar.turns.map(turn => turn.named_in_row) == [["Ben", "Anna"], []]
 }
 
 test "a colon before a chore's points doesn't make a smiley" {
-  text = "Roommates: Anna\n| Week | Bath:(4) | Hall :) (2) |\n| 1970-01-12 | Anna | Anna |"
-  expect read(text, 11).calendar.turns.map(turn => turn.effort) == [4, 2]
+  text = "Roommates: Anna\n| Week | Bath:(4) | Hall :) (2) |\n| 2027-01-04 | Anna | Anna |"
+  expect read(text, monday).calendar.turns.map(turn => turn.effort) == [4, 2]
 }
 
 test "only a past or pinned turn can name someone who isn't listed" {
-  sheet = with_rows("| 1970-01-05 | Ute | | |\n| 1970-01-12 | everyone! | | |")
+  sheet = with_rows("| 2026-12-28 | Ute | | |\n| 2027-01-04 | everyone! | | |")
   expect sheet.calendar.turns.size == 2
-  expect with_rows("| 1970-01-12 | {each("Ana", "OPEN, was Ana")} | | |") fails Mistake {
+  expect with_rows("| 2027-01-04 | {each("Ana", "OPEN, was Ana")} | | |") fails Mistake {
     line_number: 3,
     message: "'Ana' isn't listed after 'Roommates:'",
   }
 }
 
 test "an open turn can't have a tick after its owner's name" {
-  expect with_rows("| 1970-01-12 | OPEN, was Ben ✓ | | |") fails Mistake {
+  expect with_rows("| 2027-01-04 | OPEN, was Ben ✓ | | |") fails Mistake {
     line_number: 3,
     message: "'Ben ✓' isn't listed after 'Roommates:'",
   }
@@ -69,19 +71,19 @@ test "an open turn can't have a tick after its owner's name" {
 
 test "a table that could be misread is refused" {
   expect mistake_in("") == "1: {needs_heading}"
-  expect mistake_in("\n| 1970-01-12 | - |") == "2: {needs_heading}"
+  expect mistake_in("\n| 2027-01-04 | - |") == "2: {needs_heading}"
   expect mistake_in("| Week | Bath |") == "1: 'Bath' needs its effort points, as in 'Kitchen (3)'"
   expect mistake_in("| Week | Bath (1) | Bath (2) |") == "1: there are two columns for 'Bath'"
   expect mistake_in("| Week | Bath! (1) |") == "1: a ! can pin a turn or a week, but not a column"
-  expect mistake_in("| Week | Bath (1) |\n| 1970-01-12 |")
+  expect mistake_in("| Week | Bath (1) |\n| 2027-01-04 |")
     == "2: expected 2 cells as in the heading, but found 1"
-  expect mistake_in("| Week | Bath (1) | Remarks |\n| 1970-01-12 | | - | hi |")
+  expect mistake_in("| Week | Bath (1) | Remarks |\n| 2027-01-04 | | - | hi |")
     == "2: expected 3 cells as in the heading, but found 4"
-  expect mistake_in("| Week |\n| 1970-01-12 |\n| 1970-01-18 |")
-    == "3: this overlaps the week of 1970-01-12 on line 2"
+  expect mistake_in("| Week |\n| 2027-01-04 |\n| 2027-01-10 |")
+    == "3: this overlaps the week of 2027-01-04 on line 2"
 }
 
 test "an absence can't hide in a remark, behind an unusual line break" {
-  line = "# pasted{each("\r", "\u{b}", "\u{2028}")}Anna away 1970-01-12"
+  line = "# pasted{each("\r", "\u{b}", "\u{2028}")}Anna away 2027-01-04"
   expect mistake_in("| Week |\n{line}") == "2: {hidden_line_break}"
 }

@@ -1,7 +1,6 @@
-import ./household { monday }
+import ./helpers { monday }
 import ./sheet
 
-// Today is 4 January 2027.
 fn with_rows(rows: Str) -> Reshuffle {
   top = "Roommates: Anna, Ben\nAnna away 24.1.2027\n| Week | Bath (4) | Plants (0) | Remarks |\n"
   Reshuffle.new(sheet.read(top + rows, monday).calendar, monday)

@@ -1,3 +1,4 @@
+import ./helpers { monday }
 import ./syntax { Mistake }
 
 // The text begins on line 2, after a list of roommates.
@@ -14,21 +15,24 @@ fn mistake_in(text: Str) -> Text {
 }
 
 test "absences are read, however the name is typed" {
-  found = read_text("JÖRG  peter away 1970-01-02 to 5.1.1970 # Oma\n\n# hi\nanna away 1970-01-09")
-  expect found.roommates["Jörg Peter"].absences == [Period { first: 1, last: 4 }]
-  expect found.roommates["Anna"] == Roommate { absences: [Period { first: 8, last: 8 }] }
+  found = read_text("JÖRG  peter away 2027-01-05 to 8.1.2027 # Oma\n\n# hi\nanna away 2027-01-12")
+  expect found.roommates["Jörg Peter"].absences == [Period { first: monday + 1, last: monday + 4 }]
+  expect found.roommates["Anna"]
+    == Roommate { absences: [Period { first: monday + 8, last: monday + 8 }] }
 }
 
 test "a roommate can be listed after their dates" {
-  found = read_text("Ben moves in 1970-01-03\nRoommates: Ben")
+  found = read_text("Ben moves in 2027-01-06\nRoommates: Ben")
   expect found.roommates.keys() == ["Anna", "Jörg Peter", "Ben"]
-  expect found.roommates["Ben"].tenancies == [Period { first: 2, last: all_time.last }]
+  expect found.roommates["Ben"].tenancies == [Period { first: monday + 2, last: all_time.last }]
 }
 
 test "someone can move out and back in, in any order of lines" {
-  found = read_text("Anna moves out 30.1.1970\nAnna moves in 20.1.1970\nAnna moves out 10.1.1970")
-  expect found.roommates["Anna"].tenancies
-    == [Period { first: all_time.first, last: 9 }, Period { first: 19, last: 29 }]
+  found = read_text("Anna moves out 2.2.2027\nAnna moves in 23.1.2027\nAnna moves out 13.1.2027")
+  expect found.roommates["Anna"].tenancies == [
+    Period { first: all_time.first, last: monday + 9 },
+    Period { first: monday + 19, last: monday + 29 },
+  ]
 }
 
 test "moving out and in on the same day is refused, since either could come first" {

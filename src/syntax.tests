@@ -1,5 +1,7 @@
+import ./helpers { monday }
+
 test "a date can be written in either of two ways" {
-  expect parse_day(each("1970-02-01", "1.2.1970", "01.02.1970")) == 31
+  expect parse_day(each("2027-02-01", "1.2.2027", "01.02.2027")) == monday + 28
 }
 
 test "a date that doesn't exist, or has no full year, is refused" {
