@@ -1,11 +1,9 @@
-import ./helpers { date, monday }
+import ./helpers { monday, weekly_calendar }
 import ./sheet
 
-// Mends a calendar whose weeks run from Monday 4 January 2027, and returns its rows. Rows
-// are separated by slashes, and the chores are worth 3 and 1 points. Today is in the first week.
+// Mends a weekly calendar, and returns its holders, with a slash between weeks.
 fn mended(rows: Str, dates: Str, today: Day = monday + 2) -> Text {
-  var text = "Roommates: Anna, Ben, Clara\n{dates}\n| Week | Kitchen (3) | Trash (1) |\n"
-  for at, row in rows.split('/').list() { text.add("| {date(7 * at)} | {row} |\n") }
+  text = weekly_calendar(dates, "Kitchen (3) | Trash (1)", rows)
   calendar = sheet.read(text, today).calendar
   holders = mend(calendar, today).holders
   var weeks = List<Text>()

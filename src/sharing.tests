@@ -1,12 +1,10 @@
-import ./helpers { date, monday }
+import ./helpers { monday, weekly_calendar }
 import ./report
 import ./sheet
 
-// Shares with Clara, the day before the first week. Rows are separated by slashes.
-fn shared_with_clara(heading: Str, rows: Str, dates: Str = "") -> List<Text> {
-  var text = "Roommates: Anna, Ben, Clara\n{dates}\n| Week | {heading} |\n"
-  for at, row in rows.split('/').list() { text.add("| {date(7 * at)} | {row} |\n") }
-  calendar = sheet.read(text, monday - 1).calendar
+// Shares with Clara, the day before the first week.
+fn shared_with_clara(chores: Str, rows: Str, dates: Str = "") -> List<Text> {
+  calendar = sheet.read(weekly_calendar(dates, chores, rows), monday - 1).calendar
   report.shared_turns(share(calendar, "Clara", monday - 1), "Clara")
 }
 

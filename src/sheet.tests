@@ -1,13 +1,10 @@
-import ./helpers { monday }
+import ./helpers { mistake_in, monday }
+
+fn read_text(text: Str) -> Sheet { read(text, monday) }
 
 // The rows begin on line 3.
 fn with_rows(rows: Str) -> Sheet {
-  read("Roommates: Anna, Ben\n| Week | Kitchen (3) | Trash (1) | Remarks |\n{rows}", monday)
-}
-
-fn mistake_in(text: Str) -> Text {
-  _ = read(text, monday) catch mistake { return "{mistake.line_number}: {mistake.message}" }
-  "no mistake"
+  read_text("Roommates: Anna, Ben\n| Week | Kitchen (3) | Trash (1) | Remarks |\n{rows}")
 }
 
 test "a row has a turn for each cell with a name" {
@@ -45,12 +42,12 @@ test "each Remarks cell of a row is searched for names, and no other cell is" {
     | 2027-01-11       | ask Ben | Anna           | or anna |         |
     | 2027-01-18 (Ben) |         | Anna (for Ben) | Mei     | Lin     |
     """
-  expect read(text, monday).calendar.turns.map(turn => turn.named_in_row) == [["Ben", "Anna"], []]
+  expect read_text(text).calendar.turns.map(turn => turn.named_in_row) == [["Ben", "Anna"], []]
 }
 
 test "a colon before a chore's points doesn't make a smiley" {
   text = "Roommates: Anna\n| Week | Bath:(4) | Hall :) (2) |\n| 2027-01-04 | Anna | Anna |"
-  expect read(text, monday).calendar.turns.map(turn => turn.effort) == [4, 2]
+  expect read_text(text).calendar.turns.map(turn => turn.effort) == [4, 2]
 }
 
 test "only a past or pinned turn can name someone who isn't listed" {
@@ -70,20 +67,23 @@ test "an open turn can't have a tick after its owner's name" {
 }
 
 test "a table that could be misread is refused" {
-  expect mistake_in("") == "1: {needs_heading}"
-  expect mistake_in("\n| 2027-01-04 | - |") == "2: {needs_heading}"
-  expect mistake_in("| Week | Bath |") == "1: 'Bath' needs its effort points, as in 'Kitchen (3)'"
-  expect mistake_in("| Week | Bath (1) | Bath (2) |") == "1: there are two columns for 'Bath'"
-  expect mistake_in("| Week | Bath! (1) |") == "1: a ! can pin a turn or a week, but not a column"
-  expect mistake_in("| Week | Bath (1) |\n| 2027-01-04 |")
+  expect mistake_in(read_text, "") == "1: {needs_heading}"
+  expect mistake_in(read_text, "\n| 2027-01-04 | - |") == "2: {needs_heading}"
+  expect mistake_in(read_text, "| Week | Bath |")
+    == "1: 'Bath' needs its effort points, as in 'Kitchen (3)'"
+  expect mistake_in(read_text, "| Week | Bath (1) | Bath (2) |")
+    == "1: there are two columns for 'Bath'"
+  expect mistake_in(read_text, "| Week | Bath! (1) |")
+    == "1: a ! can pin a turn or a week, but not a column"
+  expect mistake_in(read_text, "| Week | Bath (1) |\n| 2027-01-04 |")
     == "2: expected 2 cells as in the heading, but found 1"
-  expect mistake_in("| Week | Bath (1) | Remarks |\n| 2027-01-04 | | - | hi |")
+  expect mistake_in(read_text, "| Week | Bath (1) | Remarks |\n| 2027-01-04 | | - | hi |")
     == "2: expected 3 cells as in the heading, but found 4"
-  expect mistake_in("| Week |\n| 2027-01-04 |\n| 2027-01-10 |")
+  expect mistake_in(read_text, "| Week |\n| 2027-01-04 |\n| 2027-01-10 |")
     == "3: this overlaps the week of 2027-01-04 on line 2"
 }
 
 test "an absence can't hide in a remark, behind an unusual line break" {
   line = "# pasted{each("\r", "\u{b}", "\u{2028}")}Anna away 2027-01-04"
-  expect mistake_in("| Week |\n{line}") == "2: {hidden_line_break}"
+  expect mistake_in(read_text, "| Week |\n{line}") == "2: {hidden_line_break}"
 }

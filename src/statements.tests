@@ -1,4 +1,4 @@
-import ./helpers { monday }
+import ./helpers { mistake_in, monday }
 import ./syntax { Mistake }
 
 // The text begins on line 2, after a list of roommates.
@@ -7,11 +7,6 @@ fn read_text(text: Str) -> Statements {
   var lines = List<Line>()
   for at, line in whole.lines() { lines.push(Line { number: at + 1, text: line }) }
   read(lines)
-}
-
-fn mistake_in(text: Str) -> Text {
-  _ = read_text(text) catch mistake { return "{mistake.line_number}: {mistake.message}" }
-  "no mistake"
 }
 
 test "absences are read, however the name is typed" {
@@ -40,24 +35,27 @@ test "moving out and in on the same day is refused, since either could come firs
     "Anna moves out 8.1.2027\nAnna moves in 8.1.2027",
     "Anna moves in 8.1.2027\nAnna moves out 8.1.2027",
   )
-  expect mistake_in(lines) == "3: Anna moves twice on 2027-01-08"
+  expect mistake_in(read_text, lines) == "3: Anna moves twice on 2027-01-08"
 }
 
 test "a mistake is reported with its line" {
-  expect mistake_in("Ana away 2027-01-04") == "2: 'Ana' isn't listed after 'Roommates:'"
-  expect mistake_in("Anna away 5.1.2027 to 4.1.2027") == "2: this absence ends before it begins"
-  expect mistake_in("Anna away soon") == "2: 'soon' isn't a date like 2027-01-31 or 31.1.2027"
-  expect mistake_in("Roommates: anna") == "2: 'anna' is listed twice"
-  expect mistake_in("Roommates: Open") == "2: 'Open' can't be used as a name"
-  expect mistake_in("Roommates: Ben (new)") == "2: 'Ben (new)' can't be used as a name"
-  expect mistake_in("Anna moves in 1.1.2027\nAnna moves in 1.2.2027")
+  expect mistake_in(read_text, "Ana away 2027-01-04") == "2: 'Ana' isn't listed after 'Roommates:'"
+  expect mistake_in(read_text, "Anna away 5.1.2027 to 4.1.2027")
+    == "2: this absence ends before it begins"
+  expect mistake_in(read_text, "Anna away soon")
+    == "2: 'soon' isn't a date like 2027-01-31 or 31.1.2027"
+  expect mistake_in(read_text, "Roommates: anna") == "2: 'anna' is listed twice"
+  expect mistake_in(read_text, "Roommates: Open") == "2: 'Open' can't be used as a name"
+  expect mistake_in(read_text, "Roommates: Ben (new)") == "2: 'Ben (new)' can't be used as a name"
+  expect mistake_in(read_text, "Anna moves in 1.1.2027\nAnna moves in 1.2.2027")
     == "3: Anna already lives here on 2027-02-01"
-  expect mistake_in("Anna moves out 1.2.2027\nAnna moves out 1.1.2027")
+  expect mistake_in(read_text, "Anna moves out 1.2.2027\nAnna moves out 1.1.2027")
     == "2: Anna has already moved out by 2027-02-01"
 }
 
 test "a name can't have a byte-order mark in it" {
-  expect mistake_in("Roommates: \u{feff}Ben") == "2: '\u{feff}Ben' can't be used as a name"
+  expect mistake_in(read_text, "Roommates: \u{feff}Ben")
+    == "2: '\u{feff}Ben' can't be used as a name"
 }
 
 test "a line that may be a mistyped absence is never skipped" {
@@ -66,19 +64,20 @@ test "a line that may be a mistyped absence is never skipped" {
 }
 
 test "an absence or a move that got joined to the balance isn't overwritten" {
-  expect mistake_in("Balance: all even{each("Anna away", " Anna moves out")} 4.1.2027")
+  expect mistake_in(read_text, "Balance: all even{each("Anna away", " Anna moves out")} 4.1.2027")
     == "2: {crowded_balance}"
 }
 
 test "a balance can be out of date, and name someone who is no longer listed" {
   summary =
     each("", " all  even # hi", " Ute Marie owes 2000000, Anna is due 1", " \u{200b} is due 3")
-  expect mistake_in("Balance:{summary}") == "no mistake"
+  expect mistake_in(read_text, "Balance:{summary}") == "no mistake"
 }
 
 test "nothing else can share the balance's line" {
   added = each("Anna owes Jörg Peter 3", ", Anna owes Jörg Peter 3", " Anna Away 4.1.2027", " cake")
-  expect mistake_in("Balance: Anna owes 3, Jörg Peter is due 3{added}") == "2: {crowded_balance}"
+  expect mistake_in(read_text, "Balance: Anna owes 3, Jörg Peter is due 3{added}")
+    == "2: {crowded_balance}"
 }
 
 test "favors are read with their reasons, and the balance isn't one of them" {
@@ -89,11 +88,11 @@ test "favors are read with their reasons, and the balance isn't one of them" {
 }
 
 test "a favor needs two roommates and a number" {
-  expect mistake_in("Anna owes Ute 3") == "2: 'Ute' isn't listed after 'Roommates:'"
-  expect mistake_in("Anna owes Anna 3") == "2: Anna can't owe themselves"
-  expect mistake_in("Anna owes Jörg Peter cake")
+  expect mistake_in(read_text, "Anna owes Ute 3") == "2: 'Ute' isn't listed after 'Roommates:'"
+  expect mistake_in(read_text, "Anna owes Anna 3") == "2: Anna can't owe themselves"
+  expect mistake_in(read_text, "Anna owes Jörg Peter cake")
     == "2: 'cake' isn't a whole number of points from 0 to 1000000"
-  expect mistake_in("Balance:\nBalance:") == "3: there's already a 'Balance:' line"
+  expect mistake_in(read_text, "Balance:\nBalance:") == "3: there's already a 'Balance:' line"
 }
 
 // Whether listing this adds a roommate.
