@@ -70,7 +70,7 @@ type Edit =
   | retype_cell
   | remark
   | tick
-  | pay_back
+  | delete_favor
 
 fn apply(edit house: Household, change: Edit, edit rng: Rng) {
   at = rng.below(cell_count)
@@ -83,7 +83,7 @@ fn apply(edit house: Household, change: Edit, edit rng: Rng) {
     :retype_cell => house.cells[at] = household.draw_cell(edit rng)
     :remark => house.named[at / 3] = household.draw_named(edit rng)
     :tick => house.draw_notes(edit rng)
-    :pay_back => if house.debts.size > 0 { house.debts.remove(rng.below(house.debts.size)) }
+    :delete_favor => if house.debts.size > 0 { house.debts.remove(rng.below(house.debts.size)) }
   }
 }
 

@@ -6,10 +6,17 @@ type Who = Int where 0 <= it <= 3
 type Offset = Int where 0 <= it < 42  // Days from the start of the first of six weeks.
 type Length = Int where 0 <= it <= 16
 
-// 1 is a pin, 2 is a remark, 3 names the owner in the row's remarks, and the others are plain.
-type Mark = Int where 0 <= it <= 7
+// `named_in_row` puts the turn's owner in its row's Remarks cell.
+type Mark = plain | pin | remark | named_in_row
 
-data Entry { who: Who, mark: Mark }
+// Most turns are plain, or few would be free for a swap or a chain.
+const marks: [Mark; 8] = [:plain, :pin, :remark, :named_in_row, :plain, :plain, :plain, :plain]
+type MarkIndex = Int where 0 <= it < 8
+
+data Entry { who: Who, mark_index: MarkIndex }
+
+fn Entry.mark(self) -> Mark { marks[@mark_index] }
+
 data Trip { who: Who, start: Offset, length: Length }
 
 // Clara may move out, and Jörg may move in.
@@ -39,10 +46,10 @@ fn Apartment.written(self, holders: [Text]) -> Text {
   for week in 0..6 {
     text.add("| {date(7 * week)} |")
     for at in 2 * week..2 * week + 2 {
-      mark = match @entries[at].mark {
-        1 => "!"
-        2 => " (deal)"
-        else => ""
+      mark = match @entries[at].mark() {
+        :pin => "!"
+        :remark => " (deal)"
+        :plain | :named_in_row => ""
       }
 
       text.add(" {(holders[at] + mark).pad_end(24)}|")
@@ -56,12 +63,12 @@ fn Apartment.written(self, holders: [Text]) -> Text {
 
 fn Apartment.named_in(self, week: Int) -> List<Text> {
   @entries[2 * week..2 * week + 2]
-    .filter(entry => entry.mark == 3)
+    .filter(entry => entry.mark() is :named_in_row)
     .map(entry => copy names[entry.who])
 }
 
 fn Apartment.is_agreed(self, at: Int) -> Bool {
-  @entries[at].mark == 2 or @named_in(at / 2).has(names[@entries[at].who])
+  @entries[at].mark() is :remark or @named_in(at / 2).has(names[@entries[at].who])
 }
 
 fn Apartment.owners(self) -> List<Text> { @entries.map(entry => copy names[entry.who]) }
@@ -82,7 +89,7 @@ fn Apartment.can_do(self, who: Int, at: Int) -> Bool {
   true
 }
 
-fn Apartment.is_fixed(self, at: Int) -> Bool { @entries[at].mark == 1 or at / 2 < @today / 7 }
+fn Apartment.is_fixed(self, at: Int) -> Bool { @entries[at].mark() is :pin or at / 2 < @today / 7 }
 
 fn Apartment.mended(self) -> Revision { revise(@written(@owners()), monday + @today) }
 
@@ -201,7 +208,7 @@ fn check_handovers(apartment: Apartment) {
   holders = holders_in(mended.text)
   var unused = List<Int>()
   for at in 2..12 {
-    is_spare = entries[at].mark != 1 and not apartment.is_agreed(at)
+    is_spare = entries[at].mark() is not :pin and not apartment.is_agreed(at)
     if is_spare and holders[at] == names[entries[at].who] { unused.push(at) }
   }
 
