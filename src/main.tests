@@ -33,6 +33,44 @@ fn check_refused(text: Str, message: Str, arguments: Str = command) {
   })
 }
 
+// Ben is away from Friday until the end of next week. The row is on line 4.
+fn with_row(row: Str) -> Text {
+  "Roommates: Anna, Ben\nBen away 2027-01-08 to 2027-01-17\n| Week | Kitchen (3) |\n{row}\n"
+}
+
+// Checks that this week's turn goes from Ben to Anna, once, and what its cell becomes.
+fn check_handed_over(cell: Str, mended_cell: Str) {
+  with_plan(with_row("| 2027-01-04 | {cell} |"), () => {
+    balance = "Balance: Ben owes 3, Anna is due 3"
+    expect run_command(command) == success([
+      "Handed over: Kitchen, week of 2027-01-04: Ben -> Anna",
+      "Favor: Ben owes Anna 3",
+      balance,
+      "Saved.",
+    ])
+    expect read_file("plan")?.lines().get(3) == "| 2027-01-04 | {mended_cell} |"
+    expect run_command(command) == success([balance, "Nothing to change."])
+  })
+}
+
+// Checks that Ben keeps this week's turn, and owes nothing.
+fn check_pinned(cell: Str) {
+  text = with_row("| 2027-01-04 | {cell} |")
+  with_plan(text, () => {
+    expect run_command(command) == success([
+      "Pinned: Kitchen, week of 2027-01-04: Ben keeps it, but isn't home for the whole week",
+      "Nothing to change.",
+    ])
+    expect read_file("plan") == text
+  })
+}
+
+fn misplaced(words: Str) -> Text {
+  "'{words}' can't follow a remark here, so put the name first, and the rest in parentheses"
+}
+
+// --- Running and saving ---
+
 test "the file is mended in place, once" with scenarios {
   with_plan(before, () => {
     expect run_command(command) == CommandResult { stdout: "{change}Saved.\n" }
@@ -48,6 +86,86 @@ test "a dry run saves nothing" with scenarios {
     expect read_file("plan") == before
   })
 }
+
+test "a missing file, or one in another encoding, is refused" with scenarios {
+  flag = each("", "-n")
+  with_plan(before, () => {
+    expect run_command("other {flag}")
+      == CommandResult { exit_code: 2, stderr: "mend-chores: other: no such file or folder\n" }
+    expect read_file("other") is none
+    write_file("plan", [0xf6])
+    expect run_command("plan {flag}")
+      == CommandResult { exit_code: 2, stderr: "mend-chores: plan: it isn't UTF-8 text\n" }
+  })
+}
+
+test "two runs at once act as if one ran after the other" with scenarios {
+  with_plan(before, () => check_concurrent(command, command))
+}
+
+test "whatever fails, the file is the old one or the new one" with scenarios {
+  with_plan(before, () => check_all_or_nothing(command))
+}
+
+// --- Files that are refused ---
+
+test "a file that can't be understood is left alone" with scenarios {
+  check_refused(before + "Benn away 11.1.2027\n", "9: 'Benn' isn't listed after 'Roommates:'")
+}
+
+test "a row that has lost a bar is refused" with scenarios {
+  text = """
+    Roommates: Anna, Ben, Clara
+    Anna away 2027-01-11
+    | Week | Kitchen (3) | Bathroom (4) | Remarks |
+    | 2027-01-11 | Ben (early) Anna | |
+    | 2027-01-18 | Ben | Clara | |
+
+    """
+  check_refused(text, "4: expected 4 cells as in the heading, but found 3")
+}
+
+test "even a past row needs its Remarks cell, but no row needs its closing bar" with scenarios {
+  text = """
+    Roommates: Anna, Ben, Clara
+    | Week | Kitchen (3) | Bathroom (4) | Remarks |
+    | 2027-01-11 | Ben | Anna | landlord
+    | 2026-12-21 | Ben | Clara |
+
+    """
+  check_refused(text, "4: expected 4 cells as in the heading, but found 3")
+}
+
+// --- Roommates' names ---
+
+test "an invisible roommate is refused" with scenarios {
+  name = each("\u{200b}", "\u{200e}")
+  text =
+    with_row("| 2027-01-11 | Ben |\nAnna away 2027-01-11").replace("Anna, Ben", "Anna, Ben,{name}")
+  with_plan(text, () => {
+    outcome = run_command(command)
+    expect outcome.exit_code == 2 and outcome.stdout == ""
+    expect outcome.stderr.starts_with(
+      "mend-chores: plan:1: a name needs at least one letter or digit"
+    )
+    expect read_file("plan") == text
+  })
+}
+
+test "a name can be in any script, and a last comma can have spaces after it" with scenarios {
+  text = "Roommates: Anna, 美玲, \nAnna away 2027-01-11\n| Week | Kitchen (3) |\n"
+    + "| 2027-01-04 | Anna ✓ |\n| 2027-01-11 | Anna |\n"
+  with_plan(text, () => {
+    expect run_command(command) == success([
+      "Handed over: Kitchen, week of 2027-01-11: Anna -> 美玲",
+      "Favor: Anna owes 美玲 3",
+      "Balance: Anna owes 3, 美玲 is due 3",
+      "Saved.",
+    ])
+  })
+}
+
+// --- Mending ---
 
 test "an open turn is saved and reported, with exit code 1, until it's past" with scenarios {
   away = "Ben away 11.1.2027\nClara away 17.1.2027\n"
@@ -70,29 +188,49 @@ test "a pinned turn that doesn't work is pointed out" with scenarios {
   })
 }
 
-test "a file that can't be understood is left alone" with scenarios {
-  check_refused(before + "Benn away 11.1.2027\n", "9: 'Benn' isn't listed after 'Roommates:'")
-}
+test "a deal in the Remarks column isn't swapped away" with scenarios {
+  text = """
+    Roommates: Anna, Ben, Clara
+    Anna away 2027-01-11
+    | Week | Kitchen (3) | Remarks |
+    | 2027-01-11 | Anna | |
+    | 2027-01-18 | Ben | Ben swapped with Clara |
+    | 2027-01-25 | Clara | |
 
-test "a missing file, or one in another encoding, is refused" with scenarios {
-  flag = each("", "-n")
-  with_plan(before, () => {
-    expect run_command("other {flag}")
-      == CommandResult { exit_code: 2, stderr: "mend-chores: other: no such file or folder\n" }
-    expect read_file("other") is none
-    write_file("plan", [0xf6])
-    expect run_command("plan {flag}")
-      == CommandResult { exit_code: 2, stderr: "mend-chores: plan: it isn't UTF-8 text\n" }
+    """
+  with_plan(text, () => {
+    expect run_command(command) == success([
+      "Swap:",
+      "  Kitchen, week of 2027-01-11: Anna -> Clara",
+      "  Kitchen, week of 2027-01-25: Clara -> Anna",
+      "Saved.",
+    ])
   })
 }
 
-test "two runs at once act as if one ran after the other" with scenarios {
-  with_plan(before, () => check_concurrent(command, command))
+test "a remark only holds the working turns of those whom it names" with scenarios {
+  text = """
+    Roommates: Anna, Ben, Clara
+    Anna away 2027-01-11
+    | Week | Kitchen (3) | Trash (1) | Remarks |
+    | 2027-01-11 | Anna | - | Anna asked for this one |
+    | 2027-01-18 | Clara | - | clara's swap |
+    | 2027-01-25 | Clara | Ben | Benno visits, ask CLARA |
+
+    """
+  with_plan(text, () => {
+    expect run_command(command) == success([
+      "Swap:",
+      "  Kitchen, week of 2027-01-11: Anna -> Ben",
+      "  Trash, week of 2027-01-25: Ben -> Anna",
+      "Favor: Anna owes Ben 2",
+      "Balance: Anna owes 2, Ben is due 2",
+      "Saved.",
+    ])
+  })
 }
 
-test "whatever fails, the file is the old one or the new one" with scenarios {
-  with_plan(before, () => check_all_or_nothing(command))
-}
+// --- Favors and the balance ---
 
 test "favors are noted under the table, and only once" with scenarios {
   away = "| 2027-01-18 | Ben         |         |\nBen away 9.1.2027 to 20.1.2027\n"
@@ -139,67 +277,33 @@ test "a row, a favor or a remark on the balance line isn't erased" with scenario
   })
 }
 
-test "a past turn that's ticked off still counts" with scenarios {
-  text = """
-    Roommates: Anna, Ben, Clara
-    Anna away 2027-01-25 to 2027-02-07
-    | Week | Kitchen (3) | Trash (1) |
-    | 2027-01-04 | Ben ✓ | Clara |
-    | 2027-01-11 | Ben done | Clara |
-    | 2027-01-18 | Ben ✓ | Anna |
-    | 2027-01-25 | Anna | - |
+// --- Ticks ---
 
-    """
-  with_plan(text, () => {
-    expect run_command("plan --today 2027-01-25") == success([
-      "Handed over: Kitchen, week of 2027-01-25: Anna -> Clara",
-      "Favor: Anna owes Clara 3",
-      "Balance: Anna owes 3, Clara is due 3",
-      "Saved.",
-    ])
-    expect read_file("plan") is some(mended)
-      and mended.starts_with(text.replace("| Anna | - |", "| Clara | - |"))
-  })
+test "a chore that's ticked off this week isn't given away" with scenarios {
+  check_pinned(each("Ben ✓", "Ben (oven) ✓", "Ben done ✔\u{fe0f} (oven)", "Ben (thanks :) ✅"))
 }
 
-test "a past turn counts for the longest whole name that it begins with" with scenarios {
-  text = """
-    Roommates: Anna, Mei Lin, Mei, Ben
-    Anna away 2027-01-18 to 2027-01-31
-    | Week | Kitchen (3) | Bathroom (4) | Trash (1) |
-    | 2027-01-04 | mei lin✓ | Ben's mum | Mei + Ben |
-    | 2027-01-11 | Benno | Ben-Luca | - |
-    | 2027-01-18 | Anna | - | - |
-    | 2027-01-25 | - | Anna | - |
-
-    """
-  with_plan(text, () => {
-    expect run_command("plan --today 2027-01-18") == success([
-      "Handed over: Kitchen, week of 2027-01-18: Anna -> Ben",
-      "Handed over: Bathroom, week of 2027-01-25: Anna -> Mei",
-      "Favor: Anna owes Ben 3",
-      "Favor: Anna owes Mei 4",
-      "Balance: Anna owes 7, Ben is due 3, Mei is due 4",
-      "Saved.",
-    ])
-  })
-}
-
-test "a pinned turn that's ticked off is reported as its roommate's" with scenarios {
+test "ticked turns stay put while another of their holder's is swapped" with scenarios {
   text = """
     Roommates: Anna, Ben, Clara
-    Anna away 2027-01-09 to 2027-01-10
-    | Week | Kitchen (3) | Bathroom (4) | Trash (1) |
-    | 2027-01-04 | Ben! done | Anna ✓! | Clara's dad! |
+    Ben away 2027-01-09 to 2027-01-10
+    | Week | Kitchen (3) | Bathroom (4) | Trash (1) | Hall (2) |
+    | 2027-01-04 | Ben ✓ | ben (tub) ✔ | Ben✅ | Ben (✓) |
+    | 2027-01-11 | Anna | (holidays) | Clara | - |
 
     """
   with_plan(text, () => {
     expect run_command(command) == success([
-      "Pinned: Bathroom, week of 2027-01-04: Anna keeps it, but isn't home for the whole week",
-      "Pinned: Trash, week of 2027-01-04: 'Clara's dad' keeps it, but isn't a roommate",
-      "Nothing to change.",
+      "Swap:",
+      "  Hall, week of 2027-01-04: Ben -> Anna",
+      "  Kitchen, week of 2027-01-11: Anna -> Ben",
+      "Pinned: Kitchen, week of 2027-01-04: Ben keeps it, but isn't home for the whole week",
+      "Pinned: Bathroom, week of 2027-01-04: Ben keeps it, but isn't home for the whole week",
+      "Pinned: Trash, week of 2027-01-04: Ben keeps it, but isn't home for the whole week",
+      "Favor: Anna owes Ben 1",
+      "Balance: Anna owes 1, Ben is due 1",
+      "Saved.",
     ])
-    expect read_file("plan") == text
   })
 }
 
@@ -237,6 +341,105 @@ test "this week's ticked turns count toward who has done the least" with scenari
   })
 }
 
+test "a pinned turn that's ticked off is reported as its roommate's" with scenarios {
+  text = """
+    Roommates: Anna, Ben, Clara
+    Anna away 2027-01-09 to 2027-01-10
+    | Week | Kitchen (3) | Bathroom (4) | Trash (1) |
+    | 2027-01-04 | Ben! done | Anna ✓! | Clara's dad! |
+
+    """
+  with_plan(text, () => {
+    expect run_command(command) == success([
+      "Pinned: Bathroom, week of 2027-01-04: Anna keeps it, but isn't home for the whole week",
+      "Pinned: Trash, week of 2027-01-04: 'Clara's dad' keeps it, but isn't a roommate",
+      "Nothing to change.",
+    ])
+    expect read_file("plan") == text
+  })
+}
+
+test "a past turn that's ticked off still counts" with scenarios {
+  text = """
+    Roommates: Anna, Ben, Clara
+    Anna away 2027-01-25 to 2027-02-07
+    | Week | Kitchen (3) | Trash (1) |
+    | 2027-01-04 | Ben ✓ | Clara |
+    | 2027-01-11 | Ben done | Clara |
+    | 2027-01-18 | Ben ✓ | Anna |
+    | 2027-01-25 | Anna | - |
+
+    """
+  with_plan(text, () => {
+    expect run_command("plan --today 2027-01-25") == success([
+      "Handed over: Kitchen, week of 2027-01-25: Anna -> Clara",
+      "Favor: Anna owes Clara 3",
+      "Balance: Anna owes 3, Clara is due 3",
+      "Saved.",
+    ])
+    expect read_file("plan") is some(mended)
+      and mended.starts_with(text.replace("| Anna | - |", "| Clara | - |"))
+  })
+}
+
+test "a word, or a tick in a remark, doesn't pin a turn" with scenarios {
+  (cell, mended_cell) = each(("Ben done", "Anna (was Ben done)"), ("Ben (✓)", "Anna (✓)"))
+  check_handed_over(cell, mended_cell)
+}
+
+test "a tick that's part of a name pins nothing" with scenarios {
+  text = with_row("| 2027-01-04 | Ben |").replace("Anna", "Anna ✅")
+  with_plan(text, () => {
+    expect run_command(command).stdout
+      .starts_with("Handed over: Kitchen, week of 2027-01-04: Ben -> Anna ✅\n")
+    write_file("plan", text.replace("| Ben |", "| Anna ✅ |").replace("Ben away", "Anna ✅ away"))
+    expect run_command(command).stdout
+      .starts_with("Handed over: Kitchen, week of 2027-01-04: Anna ✅ -> Ben\n")
+  })
+}
+
+test "a tick is refused in a week that hasn't begun" with scenarios {
+  text = """
+    Roommates: Anna, Ben
+    | Week | Kitchen (3) |
+    | 2027-01-04 | Anna ✓ |
+    | 2027-01-11 | Ben ✓ |
+
+    """
+  today = each("2027-01-06", "2027-01-10")
+  check_refused(text, "4: 'Ben ✓' isn't listed after 'Roommates:'", "plan --today {today}")
+}
+
+test "a tick after a remark is refused in a week that hasn't begun" with scenarios {
+  rows = "| 2027-01-04 | Ben (oven) ✓ |\n| 2027-01-11 | Ben (oven) ✓ |"
+  check_refused(with_row(rows), "5: {misplaced("✓")}")
+}
+
+// --- Whose turn a cell is ---
+
+test "a past turn counts for the longest whole name that it begins with" with scenarios {
+  text = """
+    Roommates: Anna, Mei Lin, Mei, Ben
+    Anna away 2027-01-18 to 2027-01-31
+    | Week | Kitchen (3) | Bathroom (4) | Trash (1) |
+    | 2027-01-04 | mei lin✓ | Ben's mum | Mei + Ben |
+    | 2027-01-11 | Benno | Ben-Luca | - |
+    | 2027-01-18 | Anna | - | - |
+    | 2027-01-25 | - | Anna | - |
+
+    """
+  with_plan(text, () => {
+    expect run_command("plan --today 2027-01-18") == success([
+      "Handed over: Kitchen, week of 2027-01-18: Anna -> Ben",
+      "Handed over: Bathroom, week of 2027-01-25: Anna -> Mei",
+      "Favor: Anna owes Ben 3",
+      "Favor: Anna owes Mei 4",
+      "Balance: Anna owes 7, Ben is due 3, Mei is due 4",
+      "Saved.",
+    ])
+  })
+}
+
 test "this week's turn counts for the longest whole name that it begins with" with scenarios {
   text = """
     Roommates: Anna, Mei Lin, Ben, Mei
@@ -256,56 +459,6 @@ test "this week's turn counts for the longest whole name that it begins with" wi
   })
 }
 
-test "a debt can be paid back while this week's turn has a note" with scenarios {
-  text = """
-    Roommates: Anna, Ben
-    | Week | Kitchen (3) |
-    | 2027-01-04 | Ben done |
-    | 2027-01-11 | Ben |
-    Anna owes Ben 3
-
-    """
-  with_plan(text, () => {
-    expect run_command("plan --today 2027-01-10 --pay-back") == success([
-      "Paid back: Kitchen, week of 2027-01-11: Ben -> Anna",
-      "Favor: Ben owes Anna 3",
-      "Crossed off: 2",
-      "Balance: all even",
-      "Saved.",
-    ])
-  })
-}
-
-test "turns can be shared while this week's is ticked off" with scenarios {
-  text = """
-    Roommates: Anna, Fatima
-    | Week | Kitchen (3) |
-    | 2027-01-04 | Fatima ✓ |
-    | 2027-01-11 | Anna |
-    | 2027-01-18 | Anna |
-
-    """
-  with_plan(text, () => {
-    expect run_command("{command} --share Fatima") == success([
-      "Shared: Kitchen, week of 2027-01-11: Anna -> Fatima",
-      "Share: Fatima has 3 of 3",
-      "Saved.",
-    ])
-  })
-}
-
-test "a tick is refused in a week that hasn't begun" with scenarios {
-  text = """
-    Roommates: Anna, Ben
-    | Week | Kitchen (3) |
-    | 2027-01-04 | Anna ✓ |
-    | 2027-01-11 | Ben ✓ |
-
-    """
-  today = each("2027-01-06", "2027-01-10")
-  check_refused(text, "4: 'Ben ✓' isn't listed after 'Roommates:'", "plan --today {today}")
-}
-
 test "a cell that's nobody's is refused in the current week" with scenarios {
   cell = each("Benno", "Ben's mum", "Ben-Luca", "✓ Ben", "OPEN ✓", "- ✓")
   text = """
@@ -316,6 +469,20 @@ test "a cell that's nobody's is refused in the current week" with scenarios {
     """
   check_refused(text, "3: '{cell}' isn't listed after 'Roommates:'")
 }
+
+test "a name after a leading remark is refused, unless its week is past" with scenarios {
+  rows =
+    "| 2026-12-28 | (for Anna) Ben |\n| 2027-01-04 | (holidays) |\n| 2027-01-11 | (for Anna) Ben |"
+  check_refused(with_row(rows), "6: {misplaced("Ben")}")
+}
+
+test "a cell with no turn can have a remark, but no note after it" with scenarios {
+  check_refused(with_row("| 2027-01-04 | - (holidays) Ben |"), "4: {misplaced("Ben")}")
+  rows = "| 2027-01-04 | - (holidays) |\n| 2027-01-11 | - (holidays) Ben |"
+  check_refused(with_row(rows), "5: {misplaced("Ben")}")
+}
+
+// --- Notes ---
 
 test "a turn with a note is mended if its holder is away, and the note is kept" with scenarios {
   text = """
@@ -339,70 +506,59 @@ test "a turn with a note is mended if its holder is away, and the note is kept" 
   })
 }
 
-test "a row that has lost a bar is refused" with scenarios {
-  text = """
-    Roommates: Anna, Ben, Clara
-    Anna away 2027-01-11
-    | Week | Kitchen (3) | Bathroom (4) | Remarks |
-    | 2027-01-11 | Ben (early) Anna | |
-    | 2027-01-18 | Ben | Clara | |
-
-    """
-  check_refused(text, "4: expected 4 cells as in the heading, but found 3")
+test "a note after a remark is kept with the old holder's name" with scenarios {
+  check_handed_over("Ben (oven) done", "Anna (oven) (was Ben done)")
 }
 
-test "even a past row needs its Remarks cell, but no row needs its closing bar" with scenarios {
-  text = """
-    Roommates: Anna, Ben, Clara
-    | Week | Kitchen (3) | Bathroom (4) | Remarks |
-    | 2027-01-11 | Ben | Anna | landlord
-    | 2026-12-21 | Ben | Clara |
-
-    """
-  check_refused(text, "4: expected 4 cells as in the heading, but found 3")
+test "an open turn can't have a note after its remark" with scenarios {
+  row = "| {each("2027-01-04", "2027-01-11")} | {each("OPEN", "OPEN, was Ben")} (help) ✓ |"
+  check_refused(with_row(row), "4: {misplaced("✓")}")
 }
 
-test "a deal in the Remarks column isn't swapped away" with scenarios {
+// --- Smileys ---
+
+test "a note with a sad smiley is kept whole" with scenarios {
+  check_handed_over("Ben forgot :(", "Anna (was Ben forgot :( )")
+}
+
+test "a happy smiley doesn't let a ! in a remark pin the turn" with scenarios {
+  check_handed_over("Ben done :) (oven too!)", "Anna (oven too!) (was Ben done :) )")
+}
+
+test "a ! pins after a smiley that closes a remark" with scenarios {
+  check_pinned("Ben (deal :( ! ok")
+}
+
+test "a smiley only closes a remark if nothing else does" with scenarios {
   text = """
-    Roommates: Anna, Ben, Clara
-    Anna away 2027-01-11
-    | Week | Kitchen (3) | Remarks |
-    | 2027-01-11 | Anna | |
-    | 2027-01-18 | Ben | Ben swapped with Clara |
-    | 2027-01-25 | Clara | |
+    Roommates: Anna, Ben
+    Ben away 2027-01-08 to 2027-01-17
+    | Week | Kitchen (3) | Bathroom (4) | Trash (1) | Hall (2) |
+    | 2027-01-04 | Ben forgot :( | Ben done :) (oven too!) | Ben (deal :( ! ok | Ben (stairs) done |
+    | 2027-01-11 | Ben (thanks :) | Ben (thanks ;-) tub too!) | Ben (thanks :)! ok | Ben (thanks :)) |
 
     """
+  handovers: List<Text> = [
+    "Handed over: Kitchen, week of 2027-01-04: Ben -> Anna",
+    "Handed over: Bathroom, week of 2027-01-04: Ben -> Anna",
+    "Handed over: Hall, week of 2027-01-04: Ben -> Anna",
+    "Handed over: Kitchen, week of 2027-01-11: Ben -> Anna",
+    "Handed over: Bathroom, week of 2027-01-11: Ben -> Anna",
+    "Handed over: Hall, week of 2027-01-11: Ben -> Anna",
+  ]
+  pins: List<Text> = [
+    "Pinned: Trash, week of 2027-01-04: Ben keeps it, but isn't home for the whole week",
+    "Pinned: Trash, week of 2027-01-11: Ben keeps it, but isn't home for the whole week",
+  ]
+  favors = [3, 4, 2, 3, 4, 2].map(points => "Favor: Ben owes Anna {points}")
+  balance = "Balance: Ben owes 18, Anna is due 18"
   with_plan(text, () => {
-    expect run_command(command) == success([
-      "Swap:",
-      "  Kitchen, week of 2027-01-11: Anna -> Clara",
-      "  Kitchen, week of 2027-01-25: Clara -> Anna",
-      "Saved.",
-    ])
+    expect run_command(command) == success(handovers + pins + favors + [balance, "Saved."])
+    expect run_command(command) == success(pins + [balance, "Nothing to change."])
   })
 }
 
-test "a remark only holds the working turns of those whom it names" with scenarios {
-  text = """
-    Roommates: Anna, Ben, Clara
-    Anna away 2027-01-11
-    | Week | Kitchen (3) | Trash (1) | Remarks |
-    | 2027-01-11 | Anna | - | Anna asked for this one |
-    | 2027-01-18 | Clara | - | clara's swap |
-    | 2027-01-25 | Clara | Ben | Benno visits, ask CLARA |
-
-    """
-  with_plan(text, () => {
-    expect run_command(command) == success([
-      "Swap:",
-      "  Kitchen, week of 2027-01-11: Anna -> Ben",
-      "  Trash, week of 2027-01-25: Ben -> Anna",
-      "Favor: Anna owes Ben 2",
-      "Balance: Anna owes 2, Ben is due 2",
-      "Saved.",
-    ])
-  })
-}
+// --- Sharing ---
 
 test "a newcomer is given turns up to her share, once" with scenarios {
   text = """
@@ -484,6 +640,24 @@ test "a turn that was just handed over counts toward a share" with scenarios {
   })
 }
 
+test "turns can be shared while this week's is ticked off" with scenarios {
+  text = """
+    Roommates: Anna, Fatima
+    | Week | Kitchen (3) |
+    | 2027-01-04 | Fatima ✓ |
+    | 2027-01-11 | Anna |
+    | 2027-01-18 | Anna |
+
+    """
+  with_plan(text, () => {
+    expect run_command("{command} --share Fatima") == success([
+      "Shared: Kitchen, week of 2027-01-11: Anna -> Fatima",
+      "Share: Fatima has 3 of 3",
+      "Saved.",
+    ])
+  })
+}
+
 test "nothing is mended if the name to share with isn't listed" with scenarios {
   text = """
     Roommates: Anna, Fatima
@@ -498,6 +672,8 @@ test "nothing is mended if the name to share with isn't listed" with scenarios {
     expect read_file("plan") == text
   })
 }
+
+// --- Paying back ---
 
 test "a debt is paid back with a spare turn, and every favor stays while one is owed"
     with scenarios {
@@ -529,15 +705,6 @@ test "a debt is paid back with a spare turn, and every favor stays while one is 
         "Ben owes Anna 3  # Kitchen, week of 2027-01-25",
         "Balance: Anna owes 2, Clara is due 2",
       ]
-  })
-}
-
-test "sharing and paying back at once is refused" with scenarios {
-  with_plan(before, () => {
-    outcome = run_command("{command} --share Ben --pay-back")
-    expect outcome.exit_code == 2 and outcome.stdout == ""
-    expect outcome.stderr.contains("--share and --pay-back can't be used together")
-    expect read_file("plan") == before
   })
 }
 
@@ -598,181 +765,36 @@ test "a turn that was just handed over can be used to pay back" with scenarios {
   })
 }
 
+test "a debt can be paid back while this week's turn has a note" with scenarios {
+  text = """
+    Roommates: Anna, Ben
+    | Week | Kitchen (3) |
+    | 2027-01-04 | Ben done |
+    | 2027-01-11 | Ben |
+    Anna owes Ben 3
+
+    """
+  with_plan(text, () => {
+    expect run_command("plan --today 2027-01-10 --pay-back") == success([
+      "Paid back: Kitchen, week of 2027-01-11: Ben -> Anna",
+      "Favor: Ben owes Anna 3",
+      "Crossed off: 2",
+      "Balance: all even",
+      "Saved.",
+    ])
+  })
+}
+
 test "a debt is only paid back once if two runs ask at the same time" with scenarios {
   pay_back = "{command} --pay-back"
   with_plan(before + "Ben owes Clara 3\n", () => check_concurrent(pay_back, pay_back))
 }
 
-// Ben is away from Friday until the end of next week. The row is on line 4.
-fn with_row(row: Str) -> Text {
-  "Roommates: Anna, Ben\nBen away 2027-01-08 to 2027-01-17\n| Week | Kitchen (3) |\n{row}\n"
-}
-
-// Checks that this week's turn goes from Ben to Anna, once, and what its cell becomes.
-fn check_handed_over(cell: Str, mended_cell: Str) {
-  with_plan(with_row("| 2027-01-04 | {cell} |"), () => {
-    balance = "Balance: Ben owes 3, Anna is due 3"
-    expect run_command(command) == success([
-      "Handed over: Kitchen, week of 2027-01-04: Ben -> Anna",
-      "Favor: Ben owes Anna 3",
-      balance,
-      "Saved.",
-    ])
-    expect read_file("plan")?.lines().get(3) == "| 2027-01-04 | {mended_cell} |"
-    expect run_command(command) == success([balance, "Nothing to change."])
-  })
-}
-
-// Checks that Ben keeps this week's turn, and owes nothing.
-fn check_pinned(cell: Str) {
-  text = with_row("| 2027-01-04 | {cell} |")
-  with_plan(text, () => {
-    expect run_command(command) == success([
-      "Pinned: Kitchen, week of 2027-01-04: Ben keeps it, but isn't home for the whole week",
-      "Nothing to change.",
-    ])
-    expect read_file("plan") == text
-  })
-}
-
-test "a note with a sad smiley is kept whole" with scenarios {
-  check_handed_over("Ben forgot :(", "Anna (was Ben forgot :( )")
-}
-
-test "a happy smiley doesn't let a ! in a remark pin the turn" with scenarios {
-  check_handed_over("Ben done :) (oven too!)", "Anna (oven too!) (was Ben done :) )")
-}
-
-test "a ! pins after a smiley that closes a remark" with scenarios {
-  check_pinned("Ben (deal :( ! ok")
-}
-
-test "a smiley only closes a remark if nothing else does" with scenarios {
-  text = """
-    Roommates: Anna, Ben
-    Ben away 2027-01-08 to 2027-01-17
-    | Week | Kitchen (3) | Bathroom (4) | Trash (1) | Hall (2) |
-    | 2027-01-04 | Ben forgot :( | Ben done :) (oven too!) | Ben (deal :( ! ok | Ben (stairs) done |
-    | 2027-01-11 | Ben (thanks :) | Ben (thanks ;-) tub too!) | Ben (thanks :)! ok | Ben (thanks :)) |
-
-    """
-  handovers: List<Text> = [
-    "Handed over: Kitchen, week of 2027-01-04: Ben -> Anna",
-    "Handed over: Bathroom, week of 2027-01-04: Ben -> Anna",
-    "Handed over: Hall, week of 2027-01-04: Ben -> Anna",
-    "Handed over: Kitchen, week of 2027-01-11: Ben -> Anna",
-    "Handed over: Bathroom, week of 2027-01-11: Ben -> Anna",
-    "Handed over: Hall, week of 2027-01-11: Ben -> Anna",
-  ]
-  pins: List<Text> = [
-    "Pinned: Trash, week of 2027-01-04: Ben keeps it, but isn't home for the whole week",
-    "Pinned: Trash, week of 2027-01-11: Ben keeps it, but isn't home for the whole week",
-  ]
-  favors = [3, 4, 2, 3, 4, 2].map(points => "Favor: Ben owes Anna {points}")
-  balance = "Balance: Ben owes 18, Anna is due 18"
-  with_plan(text, () => {
-    expect run_command(command) == success(handovers + pins + favors + [balance, "Saved."])
-    expect run_command(command) == success(pins + [balance, "Nothing to change."])
-  })
-}
-
-test "a name after a leading remark is refused, unless its week is past" with scenarios {
-  rows =
-    "| 2026-12-28 | (for Anna) Ben |\n| 2027-01-04 | (holidays) |\n| 2027-01-11 | (for Anna) Ben |"
-  check_refused(with_row(rows), "6: {misplaced("Ben")}")
-}
-
-fn misplaced(words: Str) -> Text {
-  "'{words}' can't follow a remark here, so put the name first, and the rest in parentheses"
-}
-
-test "a note after a remark is kept with the old holder's name" with scenarios {
-  check_handed_over("Ben (oven) done", "Anna (oven) (was Ben done)")
-}
-
-test "a tick after a remark is refused in a week that hasn't begun" with scenarios {
-  rows = "| 2027-01-04 | Ben (oven) ✓ |\n| 2027-01-11 | Ben (oven) ✓ |"
-  check_refused(with_row(rows), "5: {misplaced("✓")}")
-}
-
-test "an open turn can't have a note after its remark" with scenarios {
-  row = "| {each("2027-01-04", "2027-01-11")} | {each("OPEN", "OPEN, was Ben")} (help) ✓ |"
-  check_refused(with_row(row), "4: {misplaced("✓")}")
-}
-
-test "a cell with no turn can have a remark, but no note after it" with scenarios {
-  check_refused(with_row("| 2027-01-04 | - (holidays) Ben |"), "4: {misplaced("Ben")}")
-  rows = "| 2027-01-04 | - (holidays) |\n| 2027-01-11 | - (holidays) Ben |"
-  check_refused(with_row(rows), "5: {misplaced("Ben")}")
-}
-
-test "a chore that's ticked off this week isn't given away" with scenarios {
-  check_pinned(each("Ben ✓", "Ben (oven) ✓", "Ben done ✔\u{fe0f} (oven)", "Ben (thanks :) ✅"))
-}
-
-test "a word, or a tick in a remark, doesn't pin a turn" with scenarios {
-  (cell, mended_cell) = each(("Ben done", "Anna (was Ben done)"), ("Ben (✓)", "Anna (✓)"))
-  check_handed_over(cell, mended_cell)
-}
-
-test "ticked turns stay put while another of their holder's is swapped" with scenarios {
-  text = """
-    Roommates: Anna, Ben, Clara
-    Ben away 2027-01-09 to 2027-01-10
-    | Week | Kitchen (3) | Bathroom (4) | Trash (1) | Hall (2) |
-    | 2027-01-04 | Ben ✓ | ben (tub) ✔ | Ben✅ | Ben (✓) |
-    | 2027-01-11 | Anna | (holidays) | Clara | - |
-
-    """
-  with_plan(text, () => {
-    expect run_command(command) == success([
-      "Swap:",
-      "  Hall, week of 2027-01-04: Ben -> Anna",
-      "  Kitchen, week of 2027-01-11: Anna -> Ben",
-      "Pinned: Kitchen, week of 2027-01-04: Ben keeps it, but isn't home for the whole week",
-      "Pinned: Bathroom, week of 2027-01-04: Ben keeps it, but isn't home for the whole week",
-      "Pinned: Trash, week of 2027-01-04: Ben keeps it, but isn't home for the whole week",
-      "Favor: Anna owes Ben 1",
-      "Balance: Anna owes 1, Ben is due 1",
-      "Saved.",
-    ])
-  })
-}
-
-test "a tick that's part of a name pins nothing" with scenarios {
-  text = with_row("| 2027-01-04 | Ben |").replace("Anna", "Anna ✅")
-  with_plan(text, () => {
-    expect run_command(command).stdout
-      .starts_with("Handed over: Kitchen, week of 2027-01-04: Ben -> Anna ✅\n")
-    write_file("plan", text.replace("| Ben |", "| Anna ✅ |").replace("Ben away", "Anna ✅ away"))
-    expect run_command(command).stdout
-      .starts_with("Handed over: Kitchen, week of 2027-01-04: Anna ✅ -> Ben\n")
-  })
-}
-
-test "an invisible roommate is refused" with scenarios {
-  name = each("\u{200b}", "\u{200e}")
-  text =
-    with_row("| 2027-01-11 | Ben |\nAnna away 2027-01-11").replace("Anna, Ben", "Anna, Ben,{name}")
-  with_plan(text, () => {
-    outcome = run_command(command)
+test "sharing and paying back at once is refused" with scenarios {
+  with_plan(before, () => {
+    outcome = run_command("{command} --share Ben --pay-back")
     expect outcome.exit_code == 2 and outcome.stdout == ""
-    expect outcome.stderr.starts_with(
-      "mend-chores: plan:1: a name needs at least one letter or digit"
-    )
-    expect read_file("plan") == text
-  })
-}
-
-test "a name can be in any script, and a last comma can have spaces after it" with scenarios {
-  text = "Roommates: Anna, 美玲, \nAnna away 2027-01-11\n| Week | Kitchen (3) |\n"
-    + "| 2027-01-04 | Anna ✓ |\n| 2027-01-11 | Anna |\n"
-  with_plan(text, () => {
-    expect run_command(command) == success([
-      "Handed over: Kitchen, week of 2027-01-11: Anna -> 美玲",
-      "Favor: Anna owes 美玲 3",
-      "Balance: Anna owes 3, 美玲 is due 3",
-      "Saved.",
-    ])
+    expect outcome.stderr.contains("--share and --pay-back can't be used together")
+    expect read_file("plan") == before
   })
 }
