@@ -87,6 +87,30 @@ test "a dry run saves nothing" with scenarios {
   })
 }
 
+test "a dry run reads a Windows file with two tables, whose rows are out of order" with scenarios {
+  text = """
+    \u{feff}Roommates: Anna, Ben, Fatima, Emil
+    Fatima moves in 2027-01-11
+    Emil moves out 2027-01-17
+    | Week | Windows (5) |
+    | 2027-01-18 | Emil |
+    | Week | Kitchen (3) | Trash (1) |
+    |---|---|---|
+    | 2027-01-11 | Fatima | Ben |
+    | 2027-01-04 | Anna | Ben |
+    | 2026-12-28 | Ben | Anna |
+
+    """
+  windows_text = text.replace("\n", "\r\n")
+  with_plan(windows_text, () => {
+    expect run_command("{command} --dry-run") == success([
+      "Handed over: Windows, week of 2027-01-18: Emil -> Anna",
+      "Not saved, since this is a dry run.",
+    ])
+    expect read_file("plan") == windows_text
+  })
+}
+
 test "a missing file, or one in another encoding, is refused" with scenarios {
   flag = each("", "-n")
   with_plan(before, () => {
@@ -136,6 +160,18 @@ test "even a past row needs its Remarks cell, but no row needs its closing bar" 
   check_refused(text, "4: expected 4 cells as in the heading, but found 3")
 }
 
+test "weeks that overlap are refused" with scenarios {
+  text = """
+    Roommates: Anna, Ben
+    Anna away 2027-01-11
+    | Week | Kitchen (3) |
+    | 2027-01-11 | Anna |
+    | 2027-01-17 | Ben |
+
+    """
+  check_refused(text, "5: this overlaps the week of 2027-01-11 on line 4")
+}
+
 // --- Roommates' names ---
 
 test "an invisible roommate is refused" with scenarios {
@@ -166,6 +202,31 @@ test "a name can be in any script, and a last comma can have spaces after it" wi
 }
 
 // --- Mending ---
+
+test "a chain is reported with the favors for its differences in effort" with scenarios {
+  text = """
+    Roommates: Anna, Ben, Clara
+    Anna away 2027-01-11 to 2027-01-19
+    Clara away 2027-01-12
+    | Week | Kitchen (3) | Bathroom (4) | Trash (1) |
+    | 2027-01-11 | Anna | - | - |
+    | 2027-01-18 | - | Ben | - |
+    | 2027-01-25 | - | - | Clara |
+
+    """
+  with_plan(text, () => {
+    expect run_command(command) == success([
+      "Chain:",
+      "  Kitchen, week of 2027-01-11: Anna -> Ben",
+      "  Bathroom, week of 2027-01-18: Ben -> Clara",
+      "  Trash, week of 2027-01-25: Clara -> Anna",
+      "Favor: Anna owes Ben 2",
+      "Favor: Ben owes Clara 3",
+      "Balance: Anna owes 2, Ben owes 1, Clara is due 3",
+      "Saved.",
+    ])
+  })
+}
 
 test "an open turn is saved and reported, with exit code 1, until it's past" with scenarios {
   away = "Ben away 11.1.2027\nClara away 17.1.2027\n"
@@ -250,6 +311,31 @@ test "favors are noted under the table, and only once" with scenarios {
         "Ben owes Clara 3  # Kitchen, week of 2027-01-18",
         "Balance: Ben owes 6, Anna is due 3, Clara is due 3",
       ]
+  })
+}
+
+test "someone who sublets their room passes on their credit for a turn" with scenarios {
+  text = """
+    Roommates: Anna, Ben, Clara
+    Ben moves in 25.1.2027
+    Ben moves out 10.1.2027  # sublet
+    | Week | Kitchen (3) |
+    | 4.1.2027 | Anna |
+    | 11.1.2027 | Ben |
+    | 18.1.2027 | Ben |
+    | 25.1.2027 | Ben |
+    Anna owes Ben 3  # Kitchen, week of 2027-01-11
+    Balance: Anna owes 3, Ben is due 3
+
+    """
+  with_plan(text, () => {
+    expect run_command(command) == success([
+      "Handed over: Kitchen, week of 2027-01-11: Ben -> Clara",
+      "Handed over: Kitchen, week of 2027-01-18: Ben -> Anna",
+      "Favor: Ben owes Clara 3",
+      "Balance: Anna owes 3, Clara is due 3",
+      "Saved.",
+    ])
   })
 }
 
@@ -476,6 +562,28 @@ test "a name after a leading remark is refused, unless its week is past" with sc
   check_refused(with_row(rows), "6: {misplaced("Ben")}")
 }
 
+test "a past or pinned cell that begins with a remark earns nobody points" with scenarios {
+  text = """
+    Roommates: Anna, Ben, Clara
+    Clara away 2027-01-18 to 2027-01-31
+    | Week | Kitchen:(3) | Trash (1) |
+    | 2026-12-28 | (for Clara) Ben | Anna (late) done |
+    | 2027-01-11 | (for Anna) Ben! | OPEN (help) please! |
+    | 2027-01-18 | Clara | - |
+
+    """
+  with_plan(text, () => {
+    printed = success([
+      "Handed over: Kitchen:, week of 2027-01-18: Clara -> Ben",
+      "Open: Trash, week of 2027-01-11: it's pinned",
+      "Favor: Clara owes Ben 3",
+      "Balance: Clara owes 3, Ben is due 3",
+      "Saved.",
+    ])
+    expect run_command(command) == CommandResult { ..printed, exit_code: 1 }
+  })
+}
+
 test "a cell with no turn can have a remark, but no note after it" with scenarios {
   check_refused(with_row("| 2027-01-04 | - (holidays) Ben |"), "4: {misplaced("Ben")}")
   rows = "| 2027-01-04 | - (holidays) |\n| 2027-01-11 | - (holidays) Ben |"
@@ -508,6 +616,30 @@ test "a turn with a note is mended if its holder is away, and the note is kept" 
 
 test "a note after a remark is kept with the old holder's name" with scenarios {
   check_handed_over("Ben (oven) done", "Anna (oven) (was Ben done)")
+}
+
+test "a note is kept while its turn is open, and when it's given back" with scenarios {
+  text = """
+    Roommates: Anna, Ben
+    Anna away 2027-01-07 to 2027-01-08
+    Ben away 2027-01-08
+    | Week | Kitchen (3) | Trash (1) |
+    | 2027-01-04 | Ben soon :)) (oven) | Anna ✓ |
+
+    """
+  given_back = text.replace("Ben soon :)) (oven)", "Ben (oven) ((was Ben soon :)))")
+  with_plan(text, () => {
+    printed = success([
+      "Open: Kitchen, week of 2027-01-04: nobody is home for the whole week",
+      "Pinned: Trash, week of 2027-01-04: Anna keeps it, but isn't home for the whole week",
+      "Saved.",
+    ])
+    expect run_command(command) == CommandResult { ..printed, exit_code: 1 }
+    expect read_file("plan") == given_back.replace("| Ben (oven)", "| OPEN, was Ben (oven)")
+    expect run_command("plan --today 2027-01-09")
+      == success(["Given back: Kitchen, week of 2027-01-04: OPEN -> Ben", "Saved."])
+    expect read_file("plan") == given_back
+  })
 }
 
 test "an open turn can't have a note after its remark" with scenarios {
@@ -791,10 +923,12 @@ test "a debt is only paid back once if two runs ask at the same time" with scena
 }
 
 test "sharing and paying back at once is refused" with scenarios {
-  with_plan(before, () => {
-    outcome = run_command("{command} --share Ben --pay-back")
+  in_debt = "Roommates: Anna, Ben\n| Week | Kitchen (3) |\n| 2027-01-11 | Ben |\nAnna owes Ben 3\n"
+  (text, name) = each((before, "Ben"), (in_debt, "Anna"))
+  with_plan(text, () => {
+    outcome = run_command("{command} --share {name} --pay-back")
     expect outcome.exit_code == 2 and outcome.stdout == ""
     expect outcome.stderr.contains("--share and --pay-back can't be used together")
-    expect read_file("plan") == before
+    expect read_file("plan") == text
   })
 }
