@@ -1,9 +1,10 @@
 // One cell of the table, such as `Anna`, `Anna!` or `Anna (swapped with Ben)`.
 import unicode
 import ./calendar { Holder }
+import ./naming { listed_name }
 import ./remarks { Span }
 import ./roommates { Roommates }
-import ./syntax { listed_name, single_spaced }
+import ./syntax { single_spaced }
 
 pub data Cell {
   content: Str,      // The text before the first remark.

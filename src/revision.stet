@@ -4,13 +4,13 @@ import ./calendar { Calendar, Holder, Turn, is_past }
 import ./favors
 import ./ledger { Favor }
 import ./mending
+import ./naming { listed_name }
 import ./patching
 import ./repayment
 import ./report
 import ./roommates { Day }
 import ./sharing
 import ./sheet { Sheet }
-import ./syntax { listed_name }
 
 // What to do once the calendar is mended. A name is as it was typed.
 pub type Request = only_mend | share(name: Text) | pay_back

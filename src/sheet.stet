@@ -3,9 +3,10 @@ import unicode
 import ./calendar { Calendar, Points, Turn, days_of, is_past }
 import ./cells { Cell }
 import ./ledger { Favor }
+import ./naming { leading_name, names_in, unknown_name }
 import ./roommates { Day, Roommates, date_of }
 import ./statements { BalancePlace, Statements }
-import ./syntax { Line, Mistake, leading_name, names_in }
+import ./syntax { Line, Mistake }
 
 // Where a turn is written: the index of its line, and of its cell among the parts between bars.
 // `has_note` says that the turn could change, and has a note that would have to be kept.
@@ -156,7 +157,7 @@ fn read_row(line: Line, texts: [Str], columns: [Column], roommates: Roommates, t
       if leading is some(name) { turn.holder = :person(name) }
 
       // A mistyped name mustn't cost someone their turn.
-      if may_change and (leading is none or today < week) { fail line.unknown_name(typed) }
+      if may_change and (leading is none or today < week) { fail unknown_name(line, typed) }
       has_note = true
     }
 

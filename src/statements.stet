@@ -1,8 +1,9 @@
 // Reads the lines outside the table, which say who lives here, when they're gone and who owes whom.
 import unicode
 import ./ledger { Favor }
+import ./naming { check_new_name, is_usable_name, read_name }
 import ./roommates { Day, Period, Roommate, Roommates, all_time, date_of }
-import ./syntax { Line, listed_name, single_spaced }
+import ./syntax { Line, single_spaced }
 
 // Where the favors are summed up: the index of that line, and how many of them are above it.
 pub data BalancePlace { line: Size, favors_above: Size }
@@ -17,10 +18,6 @@ pub data Statements {
 
 type Direction = moves_in | moves_out
 data Move { day: Day, direction: Direction, line: Line }
-
-// A name with one of these in it would read as something else in a cell or a statement.
-const reserved_words: List<Text> = ["away", "moves", "owes", "open", "-"]
-const reserved_characters = ascii_set("|!():")
 
 // The lines can be in any order. One that isn't understood is refused, since it may be an absence.
 pub fn read(lines: [Line]) -> Statements {
@@ -43,7 +40,7 @@ pub fn read(lines: [Line]) -> Statements {
     words = unicode.words(line.statement())
     verb_at =
       words.find_where(word => word is "away" | "moves" | "owes") else fail not_understood(line)
-    name = line.read_name(roommates, words[..verb_at].join(" "))
+    name = read_name(line, roommates, words[..verb_at].join(" "))
     match words[verb_at..] {
       ["away", day] => roommates[name].absences.push(read_period(day, day, line))
       ["away", first, "to", last] => roommates[name].absences.push(read_period(first, last, line))
@@ -94,26 +91,9 @@ fn add_roommates(edit roommates: Roommates, names: Str, line: Line) {
   for typed in names.split(',') {
     name = single_spaced(typed)
     if name.is_empty() { continue }
-    if not name.chars.any(is_letter_or_digit) { fail line.mistake(needs_letter(name)) }
-    if not is_usable_name(name) { fail line.mistake("'{name}' can't be used as a name") }
-    if listed_name(roommates, name) is not none { fail line.mistake("'{name}' is listed twice") }
+    check_new_name(line, roommates, name)
     roommates[name] = Roommate {}
   }
-}
-
-// Unicode counts the Hangul fillers as letters, though they can't be seen.
-fn is_letter_or_digit(c: Char) -> Bool {
-  (unicode.is_letter(c) or unicode.is_digit(c)) and not unicode.is_default_ignorable(c)
-}
-
-fn needs_letter(name: Str) -> Text {
-  "a name needs at least one letter or digit, and '{name}' has none (it may be invisible)"
-}
-
-fn is_usable_name(name: Str) -> Bool {
-  name.find_in(reserved_characters) is none
-    and not name.contains("\u{feff}")  // At the start of a line, this could be a byte-order mark.
-    and not unicode.words(name).any(word => reserved_words.has(unicode.name_key(word)))
 }
 
 fn read_period(first_text: Str, last_text: Str, line: Line) -> Period {
@@ -126,7 +106,7 @@ fn read_period(first_text: Str, last_text: Str, line: Line) -> Period {
 // `words` are the creditor's name and then the points.
 fn read_favor(debtor: Str, words: [Str], roommates: Roommates, line: Line) -> Favor {
   points = line.read_points(words[words.size - 1])
-  creditor = line.read_name(roommates, words[..words.size - 1].join(" "))
+  creditor = read_name(line, roommates, words[..words.size - 1].join(" "))
   if creditor == debtor { fail line.mistake("{debtor} can't owe themselves") }
   Favor { debtor, creditor, points, reason: line.comment() }
 }
