@@ -63,7 +63,8 @@
   paid back, unless that was by --pay-back.` One that's already in a file stays as it is.
 - `--pay-back` adds no `Balance:` line to a file that has no favors and gets none.
 - Parentheses nest, so `Ben (a (b) c` has one remark, which runs to the end. A `)` with nothing to
-  close is plain text. The smiley rule holds in a week's own cell too, but not in a heading.
+  close is plain text. The smiley rule holds in a week's own cell too. In a heading, a chore's
+  points follow the first `(`, even after a colon.
 - A remark that names `Mei Lin` names `Mei` too, if both are roommates. Names aren't looked for in
   the week's own cell, or in the remark of another turn.
 - A cell's remark stays in the cell when its name changes. A note is about the old holder, so it's

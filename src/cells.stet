@@ -32,7 +32,15 @@ pub spec fn shows_pin(text: Str) -> Bool {
   }
 }
 
-fn has_pin(cell: [u8], spans: [Span]) -> Bool {
+pub fn has_pin(text: Str) -> Bool {
+  cell = unicode.trim(text)
+  has_pin_outside(cell, remarks.find(cell))
+}
+
+// Trims the pins and the spaces from around a name or a date.
+pub fn trim_pins(text: Str) -> Str { unicode.trim_where(text, c => c == '!' or c.is_space()) }
+
+fn has_pin_outside(cell: [u8], spans: [Span]) -> Bool {
   for at, byte in cell {
     if byte == '!' and (at == cell.size - 1 or not spans.any(span => span.has(at))) { return true }
   }
@@ -60,10 +68,10 @@ pub fn parse(text: Str) -> Cell {
   }
 
   Cell {
-    content: unicode.trim_where(head, c => c == '!' or c.is_space()),
+    content: trim_pins(head),
     later_text: notes.join(" "),
     remarks: kept,
-    is_pinned: has_pin(cell, spans),
+    is_pinned: has_pin_outside(cell, spans),
   }
 }
 

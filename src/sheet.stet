@@ -95,15 +95,17 @@ const needs_heading = "expected a table that begins like '| Week | Kitchen (3) |
 fn read_heading(line: Line, texts: [Str]) -> List<Column> {
   var columns = List<Column>()
   for text in texts {
-    // A heading has no smileys, so `Kitchen:(3)` is worth 3 points.
+    // The points follow the first parenthesis, even in `Kitchen:(3)`, where a cell would have a
+    // smiley.
     (head, rest) = unicode.trim(text).cut('(')
-    chore = unicode.trim_where(head, c => c == '!' or c.is_space())
+    chore = cells.trim_pins(head)
     if chore.equals_no_case_ascii("Remarks") {
       columns.push(:remarks)
       continue
     }
 
-    if cells.parse(text).is_pinned {
+    // Whoever types what would pin a cell expects it to pin the chore.
+    if cells.has_pin(text) {
       fail line.mistake("a ! can pin a turn or a week, but not a column")
     }
 

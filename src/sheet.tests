@@ -50,6 +50,14 @@ test "a colon before a chore's points doesn't make a smiley" {
   expect read_text(text).calendar.turns.map(turn => turn.effort) == [4, 2]
 }
 
+test "a ! in a chore's heading is taken for a pin just where it would pin a cell" {
+  expect mistake_in(read_text, "| Week | {each("!Bath (1)", "Bath (1)!", "Bath:(1!)")} |")
+    == "1: a ! can pin a turn or a week, but not a column"
+  expect mistake_in(read_text, "| Week | Bath (1!) |")
+    == "1: '1!' isn't a whole number of points from 0 to 1000000"
+  expect mistake_in(read_text, "| Week | Remarks! (any) |") == "no mistake"
+}
+
 test "only a past or pinned turn can name someone who isn't listed" {
   sheet = with_rows("| 2026-12-28 | Ute | | |\n| 2027-01-04 | everyone! | | |")
   expect sheet.calendar.turns.size == 2
