@@ -58,11 +58,12 @@ fn patch_balance(line: Str, statements: [Text], newline: Str) -> Text {
 
 fn patch_row(line: Str, place: Place, was: Holder, holder: Holder) -> Text {
   row = line.trim_suffix("\r")
-  var parts: List<Text> = row.split('|').map(part => copy part)
-  var width = unicode.display_width(parts[place.part])
+  (margin, some(after_bar)) = row.cut('|') else panic("a row begins with a bar")
+  var texts: List<Text> = after_bar.split('|').map(text => copy text)
+  var width = unicode.display_width(texts[place.column])
 
   // The mark for an open turn is long, so it may have pushed the rest of its row out of line.
   if was is :open(_) { width = min(width, place.heading_width) }
-  parts[place.part] = cells.rewrite(parts[place.part], holder, width, place.has_note)
-  parts.join("|") + line[row.size..]
+  texts[place.column] = cells.rewrite(texts[place.column], holder, width, place.has_note)
+  "{margin}|{texts.join("|")}{line[row.size..]}"
 }

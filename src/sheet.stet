@@ -8,9 +8,9 @@ import ./roommates { Day, Roommates, date_of }
 import ./statements { BalancePlace, Statements }
 import ./syntax { Line, Mistake }
 
-// Where a turn is written: the index of its line, and of its cell among the parts between bars.
+// Where a turn is written: the index of its line, and of its column, where the week's own is 0.
 // `has_note` says that the turn could change, and has a note that would have to be kept.
-pub data Place { line: Size, part: Size, heading_width: Int, has_note: Bool = false }
+pub data Place { line: Size, column: Size, heading_width: Int, has_note: Bool = false }
 
 // `places` has an item for each of the calendar's turns, and `favor_lines` for each favor.
 pub data Sheet {
@@ -27,7 +27,8 @@ pub fn Sheet.favors_with(self, new_favors: [Favor]) -> List<Favor> {
   @favors[..above] + new_favors + @favors[above..]
 }
 
-type Column = chore(name: Text, effort: Points, width: Int) | remarks
+// A heading has a column for each of a row's cells. The week's comes first.
+type Column = week | chore(name: Text, effort: Points, width: Int) | remarks
 data Row { line_number: Int, week: Day, turns: List<(Turn, Place)> }
 
 const rule_characters = ascii_set("|-=:+ \t")
@@ -70,7 +71,7 @@ fn read_rows(lines: [Line], roommates: Roommates, today: Day) -> List<Row> {
     if line.text.trim_chars(rule_characters).is_empty() { continue }
     texts = line.text.trim_prefix("|").trim_suffix("|").split('|').list()
     if unicode.trim(texts[0]).equals_no_case_ascii("Week") {
-      heading = read_heading(line, texts[1..])
+      heading = read_heading(line, texts)
     } else {
       columns = heading else fail line.mistake(needs_heading)
       rows.push(read_row(line, texts, columns, roommates, today))
@@ -93,8 +94,8 @@ fn read_rows(lines: [Line], roommates: Roommates, today: Day) -> List<Row> {
 const needs_heading = "expected a table that begins like '| Week | Kitchen (3) | Remarks |'"
 
 fn read_heading(line: Line, texts: [Str]) -> List<Column> {
-  var columns = List<Column>()
-  for text in texts {
+  var columns: List<Column> = [:week]
+  for text in texts[1..] {
     // The points follow the first parenthesis, even in `Kitchen:(3)`, where a cell would have a
     // smiley.
     (head, rest) = unicode.trim(text).cut('(')
@@ -122,27 +123,26 @@ fn read_heading(line: Line, texts: [Str]) -> List<Column> {
   columns
 }
 
-// `texts` begins with the week's own cell, which `columns` leaves out.
 fn read_row(line: Line, texts: [Str], columns: [Column], roommates: Roommates, today: Day) -> Row {
   claim if succeeds { keeps_pins(result.turns, texts, roommates, today) }
   claim if succeeds { catches_typos(result.turns, texts, roommates, today) }
   claim if succeeds { skips_no_turn(result, texts, columns, today) }
 
   // Each column has one cell, and no cell is left over.
-  claim if succeeds { texts.size - 1 == columns.size }
+  claim if succeeds { texts.size == columns.size }
 
   // A lost or extra bar would shift the names to other chores.
-  if texts.size != columns.size + 1 {
-    fail line.mistake("expected {columns.size + 1} cells as in the heading, but found {texts.size}")
+  if texts.size != columns.size {
+    fail line.mistake("expected {columns.size} cells as in the heading, but found {texts.size}")
   }
 
   week_cell = cells.parse(texts[0])
   week = line.read_day(week_cell.content)
-  named_in_row = named_in_remarks(texts[1..], columns, roommates)
+  named_in_row = named_in_remarks(texts, columns, roommates)
   var turns = List<(Turn, Place)>()
   for at, column in columns {
     :chore(chore, effort, heading_width) = column else continue
-    cell = cells.parse(texts[at + 1])
+    cell = cells.parse(texts[at])
     is_pinned = cell.is_pinned or week_cell.is_pinned
     may_change = not is_pinned and not is_past(week, today)
     found = cell.holder(roommates)
@@ -166,7 +166,7 @@ fn read_row(line: Line, texts: [Str], columns: [Column], roommates: Roommates, t
     if is_ticked_off(turn, cell, roommates, today) { turn.is_pinned = true }
 
     // If the turn has to be mended, its note is kept as a remark, and reads back as one.
-    var place = Place { line: line.number - 1, part: at + 2, heading_width }
+    var place = Place { line: line.number - 1, column: at, heading_width }
     if has_note and not turn.is_fixed(today) {
       place.has_note = true
       turn.has_remark = true
@@ -204,14 +204,14 @@ fn named_in_remarks(texts: [Str], columns: [Column], roommates: Roommates) -> Li
 // roommate's turn of the current week and has a tick.
 spec fn keeps_pins(turns: [(Turn, Place)], texts: [Str], roommates: Roommates, today: Day) -> Bool {
   every (turn, place) in turns {
-    2 <= place.part <= texts.size
+    0 < place.column < texts.size
       and turn.is_pinned
         == (cells.shows_pin(texts[0])
-          or cells.shows_pin(texts[place.part - 1])
+          or cells.shows_pin(texts[place.column])
           or (turn.week <= today < turn.week + 7
             and turn.holder is :person(name)
             and roommates.has(name)
-            and cells.parse(texts[place.part - 1]).has_tick(name)))
+            and cells.parse(texts[place.column]).has_tick(name)))
   }
 }
 
@@ -226,10 +226,10 @@ spec fn catches_typos(
   every (turn, place) in turns {
     if not turn.is_pinned and today < turn.week + 7 and turn.holder.owner() is some(name) {
       roommates.has(name)
-        and 2 <= place.part <= texts.size
+        and 0 < place.column < texts.size
         and (turn.week <= today
-          or (cells.parse(texts[place.part - 1]).holder(roommates) == turn.holder
-            and cells.parse(texts[place.part - 1]).later_text.is_empty()))
+          or (cells.parse(texts[place.column]).holder(roommates) == turn.holder
+            and cells.parse(texts[place.column]).later_text.is_empty()))
     }
   }
 }
@@ -237,13 +237,13 @@ spec fn catches_typos(
 // Whether each chore's cell that could change is a turn, or has just a - or nothing outside its
 // remarks.
 spec fn skips_no_turn(row: Row, texts: [Str], columns: [Column], today: Day) -> Bool {
-  columns.size < texts.size and every at, column in columns {
-    column is :remarks
+  columns.size == texts.size and every at, column in columns {
+    column is :week | :remarks
       or row.week + 7 <= today
       or cells.shows_pin(texts[0])
-      or cells.shows_pin(texts[at + 1])
-      or says_no_turn(cells.parse(texts[at + 1]))
-      or any (_, place) in row.turns { place.part == at + 2 }
+      or cells.shows_pin(texts[at])
+      or says_no_turn(cells.parse(texts[at]))
+      or any (_, place) in row.turns { place.column == at }
   }
 }
 

@@ -11,7 +11,7 @@ test "a row has a turn for each cell with a name" {
   sheet = with_rows("|---|:-:|\n| 2027-01-04 | - | ben (for Anna) | party! #1 |")
   expect sheet.calendar.turns
     == [Turn { week: monday, chore: "Trash", effort: 1, holder: :person("Ben"), has_remark: true }]
-  expect sheet.places == [Place { line: 3, part: 3, heading_width: 11 }]
+  expect sheet.places == [Place { line: 3, column: 2, heading_width: 11 }]
 }
 
 test "a ! after the date pins the whole week" {
@@ -30,8 +30,8 @@ test "rows can be in any order, and under several headings" {
   expect sheet.calendar.weeks == [monday, monday + 14]
   expect sheet.calendar.turns.map(turn => turn.chore) == ["Windows", "Kitchen"]
   expect sheet.places == [
-    Place { line: 5, part: 2, heading_width: 13 },
-    Place { line: 2, part: 2, heading_width: 13 },
+    Place { line: 5, column: 1, heading_width: 13 },
+    Place { line: 2, column: 1, heading_width: 13 },
   ]
 }
 
