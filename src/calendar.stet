@@ -23,7 +23,7 @@ pub data Turn {
   effort: Points,
   holder: Holder,
   is_pinned: Bool = false,
-  has_remark: Bool = false,
+  has_remark_or_note: Bool = false,  // A note only counts on a turn that isn't past or pinned.
   named_in_row: List<Text> = [],  // Everyone whom its row's Remarks cells name, whoever holds it.
 }
 
@@ -34,9 +34,10 @@ pub fn is_past(week: Day, today: Day) -> Bool { days_of(week).last < today }
 // Whether the turn has to stay as it is, whatever has happened.
 pub fn Turn.is_fixed(self, today: Day) -> Bool { @is_pinned or is_past(@week, today) }
 
-// Whether the turn has a remark, or its holder is named in its row's. Either may be a private deal.
+// Whether the turn has a remark or a note, or its holder is named in its row's remarks. Any of
+// those may be a private deal.
 pub fn Turn.is_agreed(self) -> Bool {
-  @has_remark or (@holder is :person(name) and @named_in_row.has(name))
+  @has_remark_or_note or (@holder is :person(name) and @named_in_row.has(name))
 }
 
 pub fn Turn.label(self) -> Text { "{@chore}, week of {date_of(@week)}" }

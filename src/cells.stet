@@ -1,10 +1,11 @@
-// One cell of the table, such as `Anna`, `Anna!` or `Anna (swapped with Ben)`.
+// One cell of the table, such as `Anna`, `Anna!` or `Anna (swapped with Ben)`: how it's split into
+// parts, what those mean, and how it's written again for a new holder.
 import unicode
-import ./calendar { Holder }
-import ./naming { listed_name }
+import ./calendar { Holder, days_of, is_past }
+import ./naming { leading_name, listed_name, unknown_name }
 import ./remarks { Span }
-import ./roommates { Roommates }
-import ./syntax { single_spaced }
+import ./roommates { Day, Roommates }
+import ./syntax { Line, single_spaced }
 
 pub data Cell {
   content: Str,      // The text before the first remark.
@@ -17,11 +18,6 @@ pub data Cell {
 fn Cell.words(self) -> Text {
   if @later_text.is_empty() { @content } else { "{@content} {@later_text}" }
 }
-
-// Whether there's a tick outside the remarks, apart from any that's part of the holder's name.
-pub fn Cell.has_tick(self, name: Str) -> Bool { tick_count(@words()) > tick_count(name) }
-
-fn tick_count(text: Str) -> Int { text.char_list().count(c => c is '✓' | '✔' | '✅') }
 
 // This is what the claims mean by a pin: a ! that's outside the remarks, or that ends the cell.
 pub spec fn shows_pin(text: Str) -> Bool {
@@ -75,8 +71,66 @@ pub fn parse(text: Str) -> Cell {
   }
 }
 
-// Returns none if there's no turn. A name that isn't a roommate's is returned as it was typed.
-pub fn Cell.holder(self, roommates: Roommates) -> Holder? {
+// What a row's first cell says.
+pub data Week { first_day: Day, is_pinned: Bool }
+
+// The parts of a turn that its own cell decides.
+pub data Meaning { holder: Holder, is_pinned: Bool, has_remark_or_note: Bool }
+
+// Returns what a chore's cell means, or none if it's no turn. A past or pinned cell can hold
+// anything, but any other is refused if it may be mistyped.
+pub fn Cell.meaning(self, line: Line, roommates: Roommates, week: Week, today: Day) -> Meaning? {
+  is_pinned = @is_pinned or week.is_pinned
+  may_change = not is_pinned and not is_past(week.first_day, today)
+  is_this_week = days_of(week.first_day).has(today)
+  entry = @entry(roommates)
+  if may_change { @refuse_typos(entry, line, roommates, is_this_week) }
+  Entry { holder, has_note } = try entry
+
+  // A tick pins a roommate's turn in the current week, since the chore is done.
+  is_ticked = is_this_week and holder is :person(name) and roommates.has(name) and @has_tick(name)
+
+  // If the turn has to be mended, its note is kept as a remark, and reads back as one.
+  may_keep_note = has_note and may_change and not is_ticked
+  Meaning {
+    holder,
+    is_pinned: is_pinned or is_ticked,
+    has_remark_or_note: not @remarks.is_empty() or may_keep_note,
+  }
+}
+
+// A mistyped name mustn't cost someone their turn. So any name has to be a roommate's, and only a
+// person's turn in the current week can have a note.
+fn Cell.refuse_typos(self, entry: Entry?, line: Line, roommates: Roommates, is_this_week: Bool) {
+  may_have_note = is_this_week and entry?.holder is some(:person(_))
+  if not may_have_note and not @later_text.is_empty() { fail line.mistake(misplaced(@later_text)) }
+  Entry { holder, has_note } = entry else return
+  if holder.owner() is some(name) and not roommates.has(name) { fail unknown_name(line, name) }
+  if has_note and not may_have_note { fail unknown_name(line, @content) }
+}
+
+fn misplaced(words: Str) -> Text {
+  "'{words}' can't follow a remark here, so put the name first, and the rest in parentheses"
+}
+
+// Whose turn a cell is, in any week. A note is any other text outside its remarks, even a tick.
+data Entry { holder: Holder, has_note: Bool }
+
+// Returns none if there's no turn.
+fn Cell.entry(self, roommates: Roommates) -> Entry? {
+  holder = try @literal_holder(roommates)
+  if holder is :person(typed) and not roommates.has(typed) {
+    if leading_name(roommates, typed) is some(name) {
+      return Entry { holder: :person(name), has_note: true }
+    }
+  }
+
+  Entry { holder, has_note: not @later_text.is_empty() }
+}
+
+// Takes all the text before the first remark for the holder, and returns none if there's no turn.
+// A name that isn't a roommate's is returned as it was typed.
+pub fn Cell.literal_holder(self, roommates: Roommates) -> Holder? {
   if @content is "" | "-" { return none }
   if @content.equals_no_case_ascii("open") { return :open(none) }
   (start, rest) = @content.cut(',')
@@ -89,6 +143,11 @@ pub fn Cell.holder(self, roommates: Roommates) -> Holder? {
   :person(listed_name(roommates, @content) else @content)
 }
 
+// Whether there's a tick outside the remarks, apart from any that's part of the holder's name.
+pub fn Cell.has_tick(self, name: Str) -> Bool { tick_count(@words()) > tick_count(name) }
+
+fn tick_count(text: Str) -> Int { text.char_list().count(c => c is '✓' | '✔' | '✅') }
+
 fn holder_text(holder: Holder) -> Text {
   match holder {
     :person(name) => name
@@ -99,10 +158,11 @@ fn holder_text(holder: Holder) -> Text {
 
 // Returns an unpinned cell with a new holder and the same remarks, padded to `width` if it fits.
 // A note is about the old holder, so it's kept with their name, as another remark.
-pub fn rewrite(text: Str, holder: Holder, width: Int, has_note: Bool) -> Text {
+pub fn rewrite(text: Str, roommates: Roommates, holder: Holder, width: Int) -> Text {
   indent = unicode.split_prefix_where(text, c => c.is_space()).0
   cell = parse(text)
   kept = if cell.remarks.is_empty() { "" } else { " {cell.remarks}" }
+  has_note = cell.entry(roommates) is some(entry) and entry.has_note
   ending = if has_note { with_note(kept, cell.words()) } else { kept }
   filled = "{indent}{holder_text(holder)}{ending}"
   margin = text[text.trim_end().size..]

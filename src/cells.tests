@@ -1,6 +1,8 @@
 import ./roommates { Roommate }
 
-fn holder_in(text: Str) -> Holder? { parse(text).holder(Map.of_pairs([("Anna", Roommate {})])) }
+const listed: Roommates = Map.of_pairs([("Anna", Roommate {}), ("Ben", Roommate {})])
+
+fn holder_in(text: Str) -> Holder? { parse(text).literal_holder(listed) }
 
 test "a ! pins a cell, unless it's part of a remark" {
   cell = parse(each(" Anna! ", "!Anna", "Anna ! (deal)", "Anna (deal)!"))
@@ -26,7 +28,7 @@ test "keeping a note never pins a cell, however its parentheses fall" {
   for _ in 0..6 {
     texts = texts.flat_map(text => ["(", ")", "!", "x"].map(mark => "{text}{mark}"))
     for text in texts.filter(text => not parse(text).is_pinned) {
-      rewritten = rewrite(text, :person("Anna"), 0, has_note: true)
+      rewritten = rewrite(text, listed, :person("Anna"), 0)
       expect not parse(rewritten).is_pinned and holder_in(rewritten) == :person("Anna")
     }
   }

@@ -188,7 +188,7 @@ fn check_reading(text: Str, house: Household) {
       effort: house.effort(at),
       holder: holder_of(cell),
       is_pinned: house.is_pinned(at),
-      has_remark: cell.has_remark or may_keep_note or not cell.kept_note.is_empty(),
+      has_remark_or_note: cell.has_remark or may_keep_note or not cell.kept_note.is_empty(),
       named_in_row: house.named[at / 3].map(who => copy names[who]),
     })
   }

@@ -25,11 +25,11 @@ pub fn mend(calendar: Calendar, today: Day) -> Plan {
     }
   }
 
-  // A turn that works stays put if it has a remark, if its holder is named in its row's remarks, or
-  // if its week has begun.
+  // A turn that works stays put if it has a remark or a note, if its holder is named in its row's
+  // remarks, or if its week has begun.
   claim every at, turn in calendar.turns {
     if turn.holder is :person(name) and can_do(calendar, name, turn.week, today) {
-      if turn.has_remark or turn.named_in_row.has(name) or turn.week <= today {
+      if turn.has_remark_or_note or turn.named_in_row.has(name) or turn.week <= today {
         result.holders[at] == turn.holder
       }
     }

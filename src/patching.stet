@@ -3,6 +3,7 @@ import unicode
 import ./calendar { Holder }
 import ./cells
 import ./ledger { Favor }
+import ./roommates { Roommates }
 import ./sheet { Place, Sheet }
 
 // `sheet` has to come from `text`, and `holders` has an item for each of its turns.
@@ -11,7 +12,8 @@ pub fn patch(text: Str, sheet: Sheet, holders: [Holder], new_favors: [Favor] = [
   for at, turn in sheet.calendar.turns {
     if holders[at] == turn.holder { continue }
     place = sheet.places[at]
-    lines[place.line] = patch_row(lines[place.line], place, turn.holder, holders[at])
+    lines[place.line] =
+      patch_row(lines[place.line], sheet.calendar.roommates, place, turn.holder, holders[at])
   }
 
   newline = if text.contains("\r\n") { "\r\n" } else { "\n" }
@@ -56,7 +58,7 @@ fn patch_balance(line: Str, statements: [Text], newline: Str) -> Text {
   "{before}{statements.join("{newline}{indent}")}{rest[old_statement.size..]}"
 }
 
-fn patch_row(line: Str, place: Place, was: Holder, holder: Holder) -> Text {
+fn patch_row(line: Str, roommates: Roommates, place: Place, was: Holder, holder: Holder) -> Text {
   row = line.trim_suffix("\r")
   (margin, some(after_bar)) = row.cut('|') else panic("a row begins with a bar")
   var texts: List<Text> = after_bar.split('|').map(text => copy text)
@@ -64,6 +66,6 @@ fn patch_row(line: Str, place: Place, was: Holder, holder: Holder) -> Text {
 
   // The mark for an open turn is long, so it may have pushed the rest of its row out of line.
   if was is :open(_) { width = min(width, place.heading_width) }
-  texts[place.column] = cells.rewrite(texts[place.column], holder, width, place.has_note)
+  texts[place.column] = cells.rewrite(texts[place.column], roommates, holder, width)
   "{margin}|{texts.join("|")}{line[row.size..]}"
 }

@@ -47,7 +47,8 @@ pub spec fn can_pass(draft: Draft, at: Size, next: Size) -> Bool {
 pub spec fn is_tradable(draft: Draft, at: Size) -> Bool {
   turn = draft.calendar.turns.get(at) else return false
   owner = turn.holder.owner() else return false
-  is_spare = not turn.has_remark and not turn.named_in_row.has(owner) and draft.today < turn.week
+  is_spare =
+    not turn.has_remark_or_note and not turn.named_in_row.has(owner) and draft.today < turn.week
   not turn.is_pinned
     and draft.today < turn.week + 7
     and (is_spare or is_broken(draft.calendar, at, draft.today))

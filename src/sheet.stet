@@ -1,16 +1,15 @@
 // Reads the whole file, and remembers where each turn is written.
 import unicode
-import ./calendar { Calendar, Points, Turn, days_of, is_past }
-import ./cells { Cell }
+import ./calendar { Calendar, Points, Turn, days_of }
+import ./cells { Cell, Meaning, Week }
 import ./ledger { Favor }
-import ./naming { leading_name, names_in, unknown_name }
+import ./naming { names_in }
 import ./roommates { Day, Roommates, date_of }
 import ./statements { BalancePlace, Statements }
 import ./syntax { Line, Mistake }
 
 // Where a turn is written: the index of its line, and of its column, where the week's own is 0.
-// `has_note` says that the turn could change, and has a note that would have to be kept.
-pub data Place { line: Size, column: Size, heading_width: Int, has_note: Bool = false }
+pub data Place { line: Size, column: Size, heading_width: Int }
 
 // `places` has an item for each of the calendar's turns, and `favor_lines` for each favor.
 pub data Sheet {
@@ -124,6 +123,7 @@ fn read_heading(line: Line, texts: [Str]) -> List<Column> {
 }
 
 fn read_row(line: Line, texts: [Str], columns: [Column], roommates: Roommates, today: Day) -> Row {
+  require columns is [:week, ..]
   claim if succeeds { keeps_pins(result.turns, texts, roommates, today) }
   claim if succeeds { catches_typos(result.turns, texts, roommates, today) }
   claim if succeeds { skips_no_turn(result, texts, columns, today) }
@@ -137,57 +137,27 @@ fn read_row(line: Line, texts: [Str], columns: [Column], roommates: Roommates, t
   }
 
   week_cell = cells.parse(texts[0])
-  week = line.read_day(week_cell.content)
+  week = Week { first_day: line.read_day(week_cell.content), is_pinned: week_cell.is_pinned }
   named_in_row = named_in_remarks(texts, columns, roommates)
   var turns = List<(Turn, Place)>()
   for at, column in columns {
     :chore(chore, effort, heading_width) = column else continue
-    cell = cells.parse(texts[at])
-    is_pinned = cell.is_pinned or week_cell.is_pinned
-    may_change = not is_pinned and not is_past(week, today)
-    found = cell.holder(roommates)
-    var has_note = not cell.later_text.is_empty()
-    if may_change and has_note and (today < week or found is not some(:person(_))) {
-      fail misplaced(line, cell.later_text)
+    meaning = cells.parse(texts[at]).meaning(line, roommates, week, today) else continue
+    Meaning { holder, is_pinned, has_remark_or_note } = take meaning
+    turn = Turn {
+      week: week.first_day,
+      chore,
+      effort,
+      holder,
+      is_pinned,
+      has_remark_or_note,
+      named_in_row,
     }
 
-    holder = found else continue
-    has_remark = not cell.remarks.is_empty()
-    var turn = Turn { week, chore, effort, holder, is_pinned, has_remark, named_in_row }
-    if holder.owner() is some(typed) and not roommates.has(typed) {
-      leading = if holder is :person(_) { leading_name(roommates, typed) } else { none }
-      if leading is some(name) { turn.holder = :person(name) }
-
-      // A mistyped name mustn't cost someone their turn.
-      if may_change and (leading is none or today < week) { fail unknown_name(line, typed) }
-      has_note = true
-    }
-
-    if is_ticked_off(turn, cell, roommates, today) { turn.is_pinned = true }
-
-    // If the turn has to be mended, its note is kept as a remark, and reads back as one.
-    var place = Place { line: line.number - 1, column: at, heading_width }
-    if has_note and not turn.is_fixed(today) {
-      place.has_note = true
-      turn.has_remark = true
-    }
-
-    turns.push((turn, place))
+    turns.push((turn, Place { line: line.number - 1, column: at, heading_width }))
   }
 
-  Row { line_number: line.number, week, turns }
-}
-
-// A tick pins a roommate's turn in the current week, since the chore is done.
-fn is_ticked_off(turn: Turn, cell: Cell, roommates: Roommates, today: Day) -> Bool {
-  :person(name) = turn.holder else return false
-  days_of(turn.week).has(today) and roommates.has(name) and cell.has_tick(name)
-}
-
-fn misplaced(line: Line, words: Str) -> Mistake {
-  line.mistake(
-    "'{words}' can't follow a remark here, so put the name first, and the rest in parentheses"
-  )
+  Row { line_number: line.number, week: week.first_day, turns }
 }
 
 // `texts` has an item for each column. A heading can have any number of Remarks columns.
@@ -228,7 +198,7 @@ spec fn catches_typos(
       roommates.has(name)
         and 0 < place.column < texts.size
         and (turn.week <= today
-          or (cells.parse(texts[place.column]).holder(roommates) == turn.holder
+          or (cells.parse(texts[place.column]).literal_holder(roommates) == turn.holder
             and cells.parse(texts[place.column]).later_text.is_empty()))
     }
   }

@@ -9,8 +9,15 @@ fn with_rows(rows: Str) -> Sheet {
 
 test "a row has a turn for each cell with a name" {
   sheet = with_rows("|---|:-:|\n| 2027-01-04 | - | ben (for Anna) | party! #1 |")
-  expect sheet.calendar.turns
-    == [Turn { week: monday, chore: "Trash", effort: 1, holder: :person("Ben"), has_remark: true }]
+  expect sheet.calendar.turns == [
+    Turn {
+      week: monday,
+      chore: "Trash",
+      effort: 1,
+      holder: :person("Ben"),
+      has_remark_or_note: true,
+    },
+  ]
   expect sheet.places == [Place { line: 3, column: 2, heading_width: 11 }]
 }
 

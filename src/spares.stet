@@ -26,7 +26,7 @@ pub spec fn is_spare(calendar: Calendar, turn: Turn, today: Int) -> Bool {
   turn.holder is :person(name)
     and can_do(calendar, name, turn.week, today)
     and turn.effort > 0
-    and not (turn.is_pinned or turn.has_remark or turn.named_in_row.has(name))
+    and not (turn.is_pinned or turn.has_remark_or_note or turn.named_in_row.has(name))
     and today < turn.week
 }
 
