@@ -1,9 +1,11 @@
 // Says what was changed, and what the roommates still have to sort out.
 import ./calendar { Calendar, is_past }
+import ./ledger { Favor }
 import ./mending { Plan }
 import ./repayment { Repayment }
 import ./roommates { Day }
 import ./sharing { Sharing }
+import ./sheet { Sheet }
 import ./spares { Reshuffle }
 import ./steps { Transfer }
 
@@ -54,5 +56,13 @@ pub fn loose_ends(mended: Calendar, today: Day) -> List<Text> {
     })
   }
 
+  lines
+}
+
+// Lists the new favors, how many were crossed off, and the balance if the saved file has one.
+pub fn accounts(new_favors: [Favor], crossed_off: Size, saved: Sheet) -> List<Text> {
+  var lines = new_favors.map(favor => "Favor: {favor.debtor} owes {favor.creditor} {favor.points}")
+  if crossed_off > 0 { lines.push("Crossed off: {crossed_off}") }
+  if saved.balance_at is not none { lines.push(ledger.balance_line(saved.favors)) }
   lines
 }

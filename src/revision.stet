@@ -1,6 +1,6 @@
 // One whole run, from the file's old text to its new text, with no input or output.
 import ./audit
-import ./calendar { Calendar, Holder, Turn, is_past }
+import ./calendar { Calendar, Holder, is_past }
 import ./favors
 import ./ledger { Favor }
 import ./mending
@@ -19,11 +19,17 @@ pub data UnlistedName { name: Text }
 
 pub data Revision { text: Text, is_changed: Bool, report: List<Text>, has_open_turns: Bool }
 
-// What a request makes of a mended calendar. `holders` has an item for each of its turns.
-data Outcome { holders: List<Holder>, favors: List<Favor> = [], report: List<Text> = [] }
+// All that a run decides, before any of it is written. `holders` has an item for each turn, and
+// `moves` has the report's lines about those that change hands.
+data Decision {
+  holders: List<Holder>,
+  moves: List<Text>,
+  new_favors: List<Favor>,
+  crossed_off: Size = 0,  // How many favors are crossed off, which is all of them or none.
+}
 
 pub fn revise(text: Str, today: Day, request: Request = :only_mend) -> Revision {
-  // These hold because of the two checks below, so neither can be dropped unnoticed.
+  // These hold because of the read-back and the audit, so neither can be dropped unnoticed.
   claim if succeeds and sheet.read(text, today) returns was {
     sheet.read(result.text, today) returns now and is_revised(was, now, today, request)
   }
@@ -31,61 +37,64 @@ pub fn revise(text: Str, today: Day, request: Request = :only_mend) -> Revision 
   claim if succeeds { audit.check(text, result.text, today) returns _ }
 
   before = sheet.read(text, today)
-  plan = mending.mend(before.calendar, today)
-  mended = before.calendar.with_holders(plan.holders)
-  incurred = favors.incurred(before.calendar, plan, before.favors)
-  outcome = even_out(mended, before.favors_with(incurred), request, today)
-  new_favors = incurred + outcome.favors
-  planned = before.calendar.with_holders(outcome.holders)
-  all_favors = before.favors_with(new_favors)
-
-  var new_text = patching.patch(text, before, outcome.holders, new_favors)
-  var after = read_back(new_text, today, planned, all_favors)
-  is_paid_off = request is :pay_back and not all_favors.is_empty() and ledger.is_even(all_favors)
-  if is_paid_off {
-    new_text = patching.cross_off(new_text, after)
-    after = read_back(new_text, today, planned, [])
-  }
+  decision = decide(before, request, today)
+  (new_text, after) = write(text, before, decision, today)
 
   // Reading back can't notice what was misread both times, so have another reader look too.
   audit.check(text, new_text, today) catch _ { panic("the mended file failed its audit") }
 
-  var lines =
-    report.changes(before.calendar, plan) + outcome.report + report.loose_ends(planned, today)
-  for favor in new_favors {
-    lines.push("Favor: {favor.debtor} owes {favor.creditor} {favor.points}")
-  }
-
-  if is_paid_off { lines.push("Crossed off: {all_favors.size}") }
-  if after.balance_at is not none { lines.push(ledger.balance_line(after.favors)) }
-
   Revision {
     is_changed: new_text != text,
     text: new_text,
-    report: lines,
-    has_open_turns: planned.turns.any(
+    report: decision.moves
+      + report.loose_ends(after.calendar, today)
+      + report.accounts(decision.new_favors, decision.crossed_off, after),
+    has_open_turns: after.calendar.turns.any(
       turn => turn.holder is :open(_) and not is_past(turn.week, today)
     ),
   }
 }
 
-fn even_out(mended: Calendar, owed: [Favor], request: Request, today: Day) -> Outcome {
+// Mends the calendar, and then evens out its work if that was asked for.
+fn decide(before: Sheet, request: Request, today: Day) -> Decision {
+  plan = mending.mend(before.calendar, today)
+  mended = before.calendar.with_holders(plan.holders)
+  moves = report.changes(before.calendar, plan)
+  incurred = favors.incurred(before.calendar, plan, before.favors)
   match request {
-    :only_mend => Outcome { holders: mended.turns.map(turn => turn.holder) }
+    :only_mend => Decision { holders: plan.holders, moves, new_favors: incurred }
     :share(typed) => {
       name = listed_name(mended.roommates, typed) else fail UnlistedName { name: typed }
       done = sharing.share(mended, name, today)
-      Outcome { holders: done.reshuffle.holders, report: report.shared_turns(done, name) }
+      Decision {
+        holders: done.reshuffle.holders,
+        moves: moves + report.shared_turns(done, name),
+        new_favors: incurred,
+      }
     }
     :pay_back => {
-      done = repayment.pay_back(mended, owed, today)
-      Outcome {
+      done = repayment.pay_back(mended, before.favors_with(incurred), today)
+      new_favors = incurred + done.favors
+      all_favors = before.favors_with(new_favors)
+      Decision {
         holders: done.reshuffle.holders,
-        favors: done.favors,
-        report: report.paid_back(done),
+        moves: moves + report.paid_back(done),
+        new_favors,
+        crossed_off: if ledger.is_even(all_favors) { all_favors.size } else { 0 },
       }
     }
   }
+}
+
+// Returns the file's new text, and what that reads back as.
+fn write(text: Str, before: Sheet, decision: Decision, today: Day) -> (Text, Sheet) {
+  planned = before.calendar.with_holders(decision.holders)
+  patched = patching.patch(text, before, decision.holders, decision.new_favors)
+  after = read_back(patched, today, planned, before.favors_with(decision.new_favors))
+  if decision.crossed_off == 0 { return (patched, after) }
+
+  paid_off = patching.cross_off(patched, after)
+  (paid_off, read_back(paid_off, today, planned, []))
 }
 
 // The proofs are about the plan, so make sure that the new text says just what the plan does.
