@@ -43,15 +43,16 @@ pub spec fn can_pass(draft: Draft, at: Size, next: Size) -> Bool {
     and can_do(draft.calendar, taker, draft.turn(at).week, draft.today)
 }
 
-// This spells out `Draft.is_available`, so that a search can't pass by offering too little.
+// This spells out `Draft.is_available`, so that a search can't pass by offering too little. An
+// uncommitted turn can be traded even if it's worth 0 points, when it wouldn't be spare.
 pub spec fn is_tradable(draft: Draft, at: Size) -> Bool {
   turn = draft.calendar.turns.get(at) else return false
   owner = turn.holder.owner() else return false
-  is_spare =
+  is_uncommitted =
     not turn.has_remark_or_note and not turn.named_in_row.has(owner) and draft.today < turn.week
   not turn.is_pinned
     and draft.today < turn.week + 7
-    and (is_spare or is_broken(draft.calendar, at, draft.today))
+    and (is_uncommitted or is_broken(draft.calendar, at, draft.today))
     and draft.holders[at] == turn.holder
     and draft.calendar.is_tenant(owner, turn.week)
 }

@@ -2,8 +2,8 @@
 import ./calendar { Calendar }
 import ./favors { favor_for }
 import ./ledger { Favor, net_due }
+import ./reshuffle { Reshuffle }
 import ./roommates { Day }
-import ./spares { Reshuffle }
 import ./steps { Transfer }
 
 // `favors` has a new one for each turn that moved, which offsets what its taker owed.
@@ -13,7 +13,7 @@ data Payment { at: Size, giver: Text, taker: Text }
 
 // `owed` are the favors that stand once the calendar has been mended.
 pub fn pay_back(calendar: Calendar, owed: [Favor], today: Day) -> Repayment {
-  claim spares.is_of(result.reshuffle, calendar, today)
+  claim result.reshuffle.is_of(calendar, today)
 
   // Nobody's balance moves away from zero, or past it.
   claim every name: Text {
@@ -33,7 +33,7 @@ pub fn pay_back(calendar: Calendar, owed: [Favor], today: Day) -> Repayment {
   var reshuffle = Reshuffle.new(calendar, today), offsets = List<Favor>()
   var balances = ledger.balances(owed)
   loop {
-    invariant spares.is_of(reshuffle, calendar, today)
+    invariant reshuffle.is_of(calendar, today)
     invariant every name: Text { (balances.get(name) else 0) == net_due(owed + offsets, name) }
     invariant every name: Text {
       is_toward_zero(net_due(owed, name), balances.get(name) else 0)

@@ -3,10 +3,10 @@ import ./calendar { Calendar, is_past }
 import ./ledger { Favor }
 import ./mending { Plan }
 import ./repayment { Repayment }
+import ./reshuffle { Reshuffle }
 import ./roommates { Day }
 import ./sharing { Sharing }
 import ./sheet { Sheet }
-import ./spares { Reshuffle }
 import ./steps { Transfer }
 
 pub fn changes(calendar: Calendar, plan: Plan) -> List<Text> {

@@ -208,8 +208,8 @@ fn check_handovers(apartment: Apartment) {
   holders = holders_in(mended.text)
   var unused = List<Int>()
   for at in 2..12 {
-    is_spare = entries[at].mark() is not :pin and not apartment.is_agreed(at)
-    if is_spare and holders[at] == names[entries[at].who] { unused.push(at) }
+    is_uncommitted = entries[at].mark() is not :pin and not apartment.is_agreed(at)
+    if is_uncommitted and holders[at] == names[entries[at].who] { unused.push(at) }
   }
 
   for at, entry in entries {

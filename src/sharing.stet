@@ -1,19 +1,19 @@
 // Gives one roommate, such as a newcomer, spare turns up to their share of the work.
 import ./calendar { Calendar, Holder, Turn, days_of }
+import ./fair_share { Share }
+import ./reshuffle { Reshuffle }
 import ./roommates { Day, lives_here_on }
-import ./shares { Share }
-import ./spares { Reshuffle }
 import ./steps { Transfer }
 
 // `points` are those that they end up with in their weeks, and `share` is rounded down.
 pub data Sharing { reshuffle: Reshuffle, points: Int, share: Int }
 
 // A spare turn that they could take.
-data Offer { at: Size, giver: Text }
+data Candidate { at: Size, giver: Text }
 
 // `name` has to be spelled as it's listed.
 pub fn share(calendar: Calendar, name: Str, today: Day) -> Sharing {
-  claim spares.is_of(result.reshuffle, calendar, today)
+  claim result.reshuffle.is_of(calendar, today)
 
   // Nobody else gets a turn.
   claim every at, turn in calendar.turns {
@@ -23,11 +23,11 @@ pub fn share(calendar: Calendar, name: Str, today: Day) -> Sharing {
   // They aren't taken above their share.
   claim result.reshuffle.transfers.is_empty() or result.points <= result.share
   claim result.points == total_points(calendar, result.reshuffle.holders, name, today)
-  claim result.share == shares.total(calendar, their_weeks(calendar, name, today))
+  claim result.share == fair_share.total(calendar, their_weeks(calendar, name, today))
 
   weeks = their_weeks(calendar, name, today)
   turns = calendar.turns.filter(turn => is_their_week(calendar, name, turn.week, today))
-  total_share = shares.total(calendar, weeks)
+  total_share = fair_share.total(calendar, weeks)
 
   // This only decides between holders who have given the same, so it needn't follow the moves.
   held_at_first = Map.of(calendar.roommates.keys(), holder => (holder, points_held(turns, holder)))
@@ -44,9 +44,10 @@ pub fn share(calendar: Calendar, name: Str, today: Day) -> Sharing {
       invariant reshuffle.transfers.is_empty() or points <= total_share
       invariant points == total_points(calendar, reshuffle.holders, name, today)
 
-      fitting = offers(reshuffle, name, week, total_share - points)
-      best = fitting.min_by(offer => (given.get(offer.giver) else 0, -held_at_first[offer.giver]))
-        else break
+      fitting = candidates(reshuffle, name, week, total_share - points)
+      best = fitting.min_by(
+        candidate => (given.get(candidate.giver) else 0, -held_at_first[candidate.giver])
+      ) else break
       spec before = reshuffle.holders
       reshuffle.apply(Transfer { at: best.at, taker: name })
       proof sum_differs_at(
@@ -98,23 +99,23 @@ fn points_held(turns: [Turn], name: Str) -> Int {
 
 // Returns the week's spare turns that fit, by column. `room` is how many points they may still
 // take.
-fn offers(reshuffle: Reshuffle, name: Str, week: Day, room: Int) -> List<Offer> {
-  claim every offer in result {
-    offer.at < reshuffle.holders.size
-      and reshuffle.giver(offer.at) is some(giver)
+fn candidates(reshuffle: Reshuffle, name: Str, week: Day, room: Int) -> List<Candidate> {
+  claim every candidate in result {
+    candidate.at < reshuffle.holders.size
+      and reshuffle.giver(candidate.at) is some(giver)
       and giver != name
-      and reshuffle.is_free(name, offer.at)
-      and reshuffle.turn(offer.at).week == week
-      and reshuffle.turn(offer.at).effort <= room
+      and reshuffle.is_free(name, candidate.at)
+      and reshuffle.turn(candidate.at).week == week
+      and reshuffle.turn(candidate.at).effort <= room
   }
 
   (first, end) = reshuffle.calendar.week_range(week)
-  var found = List<Offer>()
+  var found = List<Candidate>()
   for at in first..end {
     giver = reshuffle.giver(at) else continue
     is_busier = reshuffle.chores_that_week(giver, at) > reshuffle.chores_that_week(name, at)
     if is_busier and reshuffle.turn(at).effort <= room and reshuffle.is_free(name, at) {
-      found.push(Offer { at, giver })
+      found.push(Candidate { at, giver })
     }
   }
 

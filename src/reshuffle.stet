@@ -30,8 +30,8 @@ pub spec fn is_spare(calendar: Calendar, turn: Turn, today: Int) -> Bool {
     and today < turn.week
 }
 
-pub spec fn is_of(reshuffle: Reshuffle, calendar: Calendar, today: Int) -> Bool {
-  identical(reshuffle.calendar, calendar) and reshuffle.today == today
+pub spec fn Reshuffle.is_of(self, calendar: Calendar, today: Int) -> Bool {
+  identical(@calendar, calendar) and @today == today
 }
 
 pub fn Reshuffle.new(take calendar: Calendar, today: Day) -> Reshuffle {
