@@ -16,6 +16,9 @@ pub fn Holder.owner(self) -> Str? {
   }
 }
 
+// An open turn is nobody's, whoever had it.
+pub fn Holder.is_person(self, name: Str) -> Bool { self is :person(holder) and holder == name }
+
 // One chore in one week, which is one cell of the table.
 pub data Turn {
   week: Day,  // The first of its seven days.
@@ -63,6 +66,37 @@ pub fn Calendar.week_range(self, week: Day) -> (Size, Size) {
     @turns.partition_point(turn => turn.week < week),
     @turns.partition_point(turn => turn.week <= week),
   )
+}
+
+// Counts someone's turns in a week. `holders` says who has each of the calendar's turns now.
+pub fn Calendar.count_chores(self, holders: [Holder], name: Str, week: Day) -> Int {
+  proved require holders.size == @turns.size
+  claim result == chores_in(self, holders, name, week)
+
+  (first, end) = @week_range(week)
+  var count = 0
+  for offset, holder in holders[first..end] {
+    invariant count
+      == range_list(0, first + offset).count(done => holds_in(self, holders, name, week, done))
+
+    if holder.is_person(name) { count += 1 }
+  }
+
+  proof range_list_join(0, end, holders.size)
+  prove range_list(end, holders.size).count(later => holds_in(self, holders, name, week, later))
+    == 0
+  count
+}
+
+pub spec fn chores_in(calendar: Calendar, holders: [Holder], name: Str, week: Int) -> Int {
+  range_list(0, holders.size).count(at => holds_in(calendar, holders, name, week, at))
+}
+
+spec fn holds_in(calendar: Calendar, holders: [Holder], name: Str, week: Int, at: Int) -> Bool {
+  calendar.turns.get(at) is some(turn)
+    and turn.week == week
+    and holders.get(at) is some(:person(holder))
+    and holder == name
 }
 
 // This is what the claims mean by being able to do a turn.

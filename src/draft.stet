@@ -50,8 +50,8 @@ pub fn Draft.is_broken(self, at: Size) -> Bool {
   @is_available(at) and not @calendar.works(@holders[at], @turn(at).week, @today)
 }
 
-pub fn Draft.is_held_by(self, at: Size, name: Str) -> Bool {
-  @holders[at] is :person(holder) and holder == name
+pub fn Draft.chores_that_week(self, name: Str, at: Size) -> Int {
+  @calendar.count_chores(@holders, name, @turn(at).week)
 }
 
 // Whether a turn may move, and hasn't yet.

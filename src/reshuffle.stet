@@ -58,10 +58,8 @@ pub fn Reshuffle.is_free(self, name: Str, at: Size) -> Bool {
   @calendar.is_free(name, @turn(at).week, @today)
 }
 
-// Counts the turns that someone has now, in the same week as this one.
 pub fn Reshuffle.chores_that_week(self, name: Str, at: Size) -> Int {
-  (first, end) = @calendar.week_range(@turn(at).week)
-  @holders[first..end].count(holder => holder is :person(held_by) and held_by == name)
+  @calendar.count_chores(@holders, name, @turn(at).week)
 }
 
 pub fn Reshuffle.apply(edit self, take transfer: Transfer) {

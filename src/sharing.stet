@@ -94,7 +94,7 @@ fn is_their_week(calendar: Calendar, name: Str, week: Day, today: Day) -> Bool {
 }
 
 fn points_held(turns: [Turn], name: Str) -> Int {
-  turns.sum(turn => if turn.holder is :person(holder) and holder == name { turn.effort } else { 0 })
+  turns.sum(turn => if turn.holder.is_person(name) { turn.effort } else { 0 })
 }
 
 // Returns the week's spare turns that fit, by column. `room` is how many points they may still

@@ -1,9 +1,8 @@
 // Looks for ways to mend a turn in which everyone who gives one up takes another.
-import ./calendar { Calendar }
+import ./calendar { Calendar, chores_in }
 import ./draft { Draft, is_allowed }
 import ./precedence { can_start, is_tradable }
 import ./steps { Kind, Transfer, is_called_for }
-import ./workload
 
 // A turn that its owner can put into a trade.
 pub data Offer { at: Size, owner: Text, is_broken: Bool }
@@ -167,7 +166,7 @@ fn upheaval(draft: Draft, ring: [Offer]) -> (Int, Int, Int, Int) {
   var crowding = 0, unevenness = 0, distance = 0
   for position, offer in ring {
     next = ring[(position + 1) % ring.size]
-    crowding += workload.turns_that_week(draft, next.owner, offer.at)
+    crowding += draft.chores_that_week(next.owner, offer.at)
     unevenness += (draft.turn(offer.at).effort - draft.turn(next.at).effort).abs()
     distance += (draft.turn(offer.at).week - draft.turn(next.at).week).abs()
   }
@@ -185,9 +184,13 @@ spec fn score(draft: Draft, ring: [Offer]) -> (Int, Int, Int, Int) {
   turns = draft.calendar.turns
   (
     ring.count(offer => not offer.is_broken),
-    workload.chores_in(draft, b.owner, turns[a.at].week)
-      + workload.chores_in(draft, a.owner, turns[c.at].week)
-      + if ring.size == 3 { workload.chores_in(draft, c.owner, turns[b.at].week) } else { 0 },
+    chores_in(draft.calendar, draft.holders, b.owner, turns[a.at].week)
+      + chores_in(draft.calendar, draft.holders, a.owner, turns[c.at].week)
+      + if ring.size == 3 {
+        chores_in(draft.calendar, draft.holders, c.owner, turns[b.at].week)
+      } else {
+        0
+      },
     2 * spread(turns[a.at].effort, turns[b.at].effort, turns[c.at].effort),
     2 * spread(turns[a.at].week, turns[b.at].week, turns[c.at].week),
   )

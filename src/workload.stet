@@ -2,7 +2,7 @@
 import ./draft { Draft }
 
 // Returns the roommate who should take a turn, or none if nobody is free. A tie goes to whoever has
-// fewer turns that week, and then to whoever is listed first.
+// fewer chores that week, and then to whoever is listed first.
 pub fn least_worked(draft: Draft, at: Size) -> Text? {
   proved require at < draft.holders.size
   claim if result is some(name) { draft.is_free(name, at) }
@@ -20,7 +20,7 @@ pub fn least_worked(draft: Draft, at: Size) -> Text? {
   }
 
   free = draft.calendar.roommates.keys().filter(name => draft.is_free(name, at))
-  free.min_by(name => (points_per_week(draft, name, at), turns_that_week(draft, name, at)))
+  free.min_by(name => (points_per_week(draft, name, at), draft.chores_that_week(name, at)))
 }
 
 // Only divides by the weeks since they moved in, so that a newcomer has nothing to catch up on.
@@ -44,7 +44,7 @@ fn points_so_far(draft: Draft, name: Str, at: Size) -> Int {
     invariant points
       == range_list(0, other).sum(done => points_by(draft, name, draft.turn(at).week, done))
 
-    if draft.is_held_by(other, name) { points += draft.turn(other).effort }
+    if draft.holders[other].is_person(name) { points += draft.turn(other).effort }
   }
 
   points
@@ -53,34 +53,4 @@ fn points_so_far(draft: Draft, name: Str, at: Size) -> Int {
 spec fn points_by(draft: Draft, name: Str, last_week: Int, at: Int) -> Int {
   turn = draft.calendar.turns.get(at) else return 0
   if turn.week <= last_week and draft.holders[at] == :person(name) { turn.effort } else { 0 }
-}
-
-pub fn turns_that_week(draft: Draft, name: Str, at: Size) -> Int {
-  proved require at < draft.holders.size
-  claim result == chores_in(draft, name, draft.turn(at).week)
-
-  (first, end) = draft.calendar.week_range(draft.turn(at).week)
-  var count = 0
-  for other in first..end {
-    invariant count
-      == range_list(0, other).count(done => holds_in(draft, name, draft.turn(at).week, done))
-
-    if draft.is_held_by(other, name) { count += 1 }
-  }
-
-  proof range_list_join(0, end, draft.holders.size)
-  prove range_list(end, draft.holders.size)
-      .count(later => holds_in(draft, name, draft.turn(at).week, later))
-    == 0
-  count
-}
-
-pub spec fn chores_in(draft: Draft, name: Str, week: Int) -> Int {
-  range_list(0, draft.holders.size).count(at => holds_in(draft, name, week, at))
-}
-
-spec fn holds_in(draft: Draft, name: Str, week: Int, at: Int) -> Bool {
-  draft.calendar.turns.get(at) is some(turn)
-    and turn.week == week
-    and draft.holders[at] == :person(name)
 }
