@@ -28,6 +28,7 @@ fn key_of(typed: Str) -> Text { unicode.name_key(single_spaced(typed)) }
 
 // Returns a roommate's name as it's listed, however it was capitalized or spaced here.
 pub fn listed_name(roommates: Roommates, typed: Str) -> Text? {
+  if roommates.has(typed) { return typed }  // Most names are typed so, and keys are slow to make.
   key = key_of(typed)
   for name, _ in roommates {
     if unicode.name_key(name) == key { return name }

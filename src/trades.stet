@@ -165,10 +165,12 @@ fn upheaval(draft: Draft, ring: [Offer]) -> (Int, Int, Int, Int) {
 
   var crowding = 0, unevenness = 0, distance = 0
   for position, offer in ring {
-    next = ring[(position + 1) % ring.size]
+    next = ring.get(position + 1) else ring[0]
+    turn = draft.turn(offer.at)
+    next_turn = draft.turn(next.at)
     crowding += draft.chores_that_week(next.owner, offer.at)
-    unevenness += (draft.turn(offer.at).effort - draft.turn(next.at).effort).abs()
-    distance += (draft.turn(offer.at).week - draft.turn(next.at).week).abs()
+    unevenness += (turn.effort - next_turn.effort).abs()
+    distance += (turn.week - next_turn.week).abs()
   }
 
   (ring.count(offer => not offer.is_broken), crowding, unevenness, distance)
