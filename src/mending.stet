@@ -81,36 +81,23 @@ fn trade(edit draft: Draft, kind: Kind) {
 
   var offers = trades.offers(draft)
   for at in 0..draft.holders.size {
+    // The offers are just the turns that can still be traded. So a trade that's found is allowed,
+    // and if none is found, there is none.
     invariant every offer in offers { trades.is_valid(draft, offer) }
     invariant trades.are_complete(draft, offers)
+
+    // A trade only uses turns up, so it makes no new one possible for an earlier turn. This is the
+    // claim so far.
     invariant every done in 0..at { not can_start(draft, kind, done) }
+
+    // `apply` requires this of a chain. The prover can find it too, but only by a long search.
     invariant if kind is :chain { is_exhausted(draft, :swap) }
 
     if not draft.is_broken(at) { continue }
     broken = offers.first_where(offer => offer.at == at) else continue
     transfers = trades.find(draft, kind, broken, offers) else continue
-    spec before = draft
     draft.apply(:traded(kind, transfers))
-
-    // The broken turn has moved, so it can't begin another trade. Without this, the proof is slow.
-    prove transfers[0].at == at and draft.holders[at] != draft.turn(at).holder
-    prove not precedence.is_tradable(draft, at)
-    prove not can_start(draft, kind, at)
-
-    // The turns that can still be traded weren't in this trade, so their offers are kept.
-    prove every other in 0..draft.holders.size {
-      if precedence.is_tradable(draft, other) {
-        precedence.is_tradable(before, other)
-          and every transfer in transfers { transfer.at != other }
-      }
-    }
-
-    prove trades.are_complete(draft, offers)
-    spec all_offers = offers
     offers.retain(offer => transfers.all(transfer => transfer.at != offer.at))
-    prove every offer in all_offers {
-      if precedence.is_tradable(draft, offer.at) { offers.has(offer) }
-    }
   }
 }
 
