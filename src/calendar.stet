@@ -82,7 +82,6 @@ pub fn Calendar.count_chores(self, holders: [Holder], name: Str, week: Day) -> I
     if holder.is_person(name) { count += 1 }
   }
 
-  proof range_list_join(0, end, holders.size)
   prove range_list(end, holders.size).count(later => holds_in(self, holders, name, week, later))
     == 0
   count

@@ -144,10 +144,5 @@ proof fn is_idle_if_settled(draft: Draft) {
   } {
     draft.steps.is_empty()
       and every at, turn in draft.calendar.turns { draft.holders[at] == turn.holder }
-  } by {
-    if draft.steps.first() is some(step) {
-      first = steps.transfers_of(step)[0]
-      prove steps.is_broken(draft.calendar, first.at, draft.today)
-    }
   }
 }
