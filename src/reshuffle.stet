@@ -1,6 +1,6 @@
 // A mended calendar while its work is being evened out. Sharing and paying back make every change
 // through this module, so they can only move a spare turn, and only to someone who can do it.
-import ./calendar { Calendar, Holder, Turn, can_do }
+import ./calendar { Calendar, Holder, Turn, can_do, chores_in }
 import ./roommates { Day }
 import ./steps { Transfer, are_distinct, makes }
 
@@ -59,6 +59,8 @@ pub fn Reshuffle.is_free(self, name: Str, at: Size) -> Bool {
 }
 
 pub fn Reshuffle.chores_that_week(self, name: Str, at: Size) -> Int {
+  claim result == chores_in(@calendar, @holders, name, @turn(at).week)
+
   @calendar.count_chores(@holders, name, @turn(at).week)
 }
 
