@@ -17,6 +17,7 @@ const before = """
 
 const after = before.replace("| Anna ", "| Clara")
 const change = "Handed over: Kitchen, week of 2027-01-11: Anna -> Clara\n"
+const readme: Str = embed "../README.md"
 const command = "plan --today 2027-01-06"
 
 fn with_plan(text: Str, scene: fn()) {
@@ -129,6 +130,33 @@ test "two runs at once act as if one ran after the other" with scenarios {
 
 test "whatever fails, the file is the old one or the new one" with scenarios {
   with_plan(before, () => check_all_or_nothing(command))
+}
+
+// A block that follows "Save this as `FILE`:" is an input, and a console block is a session.
+test "the examples in README.md run as shown" with scenarios {
+  parts = readme.replace("tmp/", "").split_text("```").map(part => copy part)
+  var runs = 0
+  with_plan("", () => {
+    for at in 1..parts.size by 2 {
+      (language, some(block)) = parts[at].cut('\n') else panic("a fence ends its line")
+      if language == "text" {
+        write_file(parts[at - 1].split('`').list().last_items(2)[0], block)
+      }
+
+      if language != "console" { continue }
+      for step in block.split_text("$ ").list()[1..] {
+        (typed, some(shown)) = step.cut('\n') else panic("a command ends its line")
+        if typed.strip_prefix("cat ") is some(name) {
+          expect read_file(name) == shown
+        } else {
+          expect run_command(typed.trim_prefix("mend-chores ")) == CommandResult { stdout: shown }
+          runs += 1
+        }
+      }
+    }
+  })
+
+  expect runs == 3
 }
 
 // --- Files that are refused ---
