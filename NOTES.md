@@ -24,66 +24,74 @@
 12. Paying back never moves anyone's balance away from zero, or past it.
 
 ## Other rules
-- A week is past once its seventh day is over. In the current week, only today and later days count.
-- One day away frees the whole week, since the table doesn't say on which day a chore is done.
-- If a pinned turn's holder is away, the pin wins, and the report points it out.
-- Turns from before someone moves in, or after they move out, skip the swaps and chains, and are
-  handed over with no favor owed. The week of the move is still theirs.
+These are the rules that neither SPEC.md nor README.md gives.
+
+### Weeks and moving dates
+- Weeks can start on any weekday, but can't overlap. A week is past once its seventh day is over. In
+  the current week, only today and later days count.
+- The week of a move is still inside that person's tenancy, so they swap or owe for its turns.
 - The file is refused if someone moves out and in on the same day, since that could mean a stay of
   one day or a stay with no break.
-- A working turn in the current week isn't used for a swap, since it may be done already.
-- All direct swaps are made before any chain, and all chains before any handover. Earlier turns
-  choose first, and no turn moves twice in a mending. A turn never passes up its best swap for the
-  sake of a later one, which may then be handed over though other pairings would have mended both.
+
+### Mending
+- If a pinned turn's holder is away, the report points it out.
+- No turn moves twice in a mending. A turn never passes up its best swap for the sake of a later
+  one, which may then be handed over though other pairings would have mended both.
 - The best swap or chain moves the fewest working turns. After that its takers have the fewest other
   chores in those weeks, then it has the most even effort, and then the nearest dates. A tie goes to
   the turns that come first by date and column. There's no cap on chores in a week.
-- "Done the least" counts the table's points up to the end of the turn's week, and not the favors. A
-  tie goes to whoever has fewer chores that week, and then to whoever is listed first.
-- Points are compared per week lived in the apartment, so a newcomer has nothing to catch up on.
-- A handover is owed in full, and a swap or chain only for the difference in effort. Nobody owes for
-  a turn while it's open, or for one that was typed as plain `OPEN`.
-- A leaver who was due points for a turn that they now won't do passes them on to its new holder.
-  That turn is recognized by the remark on the favor's line.
-- Credit is kept for a turn that's never done, if it stays open, or if its holder swaps it evenly
-  for one that they then move out before. Such a favor is deleted by hand.
-- New favors go just above the `Balance:` line. Those that are typed below it count too.
+- "Done the least" counts the table's points up to the end of the turn's week, and not the favors.
+  They're compared per week lived in the apartment, so a newcomer has nothing to catch up on. A tie
+  goes to whoever has fewer chores that week, and then to whoever is listed first.
+- Someone's chores in a week are all the turns in their name, even pinned ones and those worth 0. An
+  open turn is nobody's, whoever had it. Sharing and paying back count them in the same way.
 - Deleting an absence doesn't undo its swaps or favors. Only open turns go back.
-- Without `--share`, a newcomer only gets turns that are broken or open.
+
+### Favors
+- A chore or a favor is worth from 0 to 1,000,000 points.
+- A handover is owed in full, and a swap or chain only for the difference in effort. Nobody owes for
+  a turn while it's open.
+- A leaver owes nothing for a turn from outside their tenancy. If they were due points for it, they
+  pass those on to its new holder.
+- New favors go just above the `Balance:` line. Those that are typed below it count too.
+- The heading above the favors is only written with a file's first one, and is never reworded.
+- The balance can be out of date, and name someone who isn't listed.
+
+### Evening out
 - `--share` takes any roommate's name. If they're above their share already, they keep their turns.
   If it's given twice, the last name counts.
 - Someone who is due points for a turn keeps them if that turn is then shared.
-- In sharing and paying back, someone's chores in a week are all the turns in their name, even
-  pinned ones and those worth 0. An open turn is nobody's, whoever had it.
 - A turn that mending moves, and that sharing or paying back returns, is reported both times. Its
   cell stays as it was typed.
-- Only `--pay-back` crosses favors off, and it counts those of 0 points too. A crossed-off line is a
-  remark, so a leaver has no credit to pass on from it, and their debt doesn't come back.
-- A new heading above the favors reads `# Favors, in effort points. Delete a line once it's been
-  paid back, unless that was by --pay-back.` One that's already in a file stays as it is.
+- `--pay-back` counts favors of 0 points among those that it crosses off. A crossed-off line is a
+  remark, so a leaver has no credit to pass on from it.
 - `--pay-back` adds no `Balance:` line to a file that has no favors and gets none.
+
+### Cells
 - Parentheses nest, so `Ben (a (b) c` has one remark, which runs to the end. A `)` with nothing to
-  close is plain text. The smiley rule holds in a week's own cell too. In a heading, a chore's
-  points follow the first `(`, even after a colon.
-- A remark that names `Mei Lin` names `Mei` too, if both are roommates. Names aren't looked for in
-  the week's own cell, or in the remark of another turn.
+  close is plain text.
+- The smiley rule holds in a week's own cell too. In a heading, a chore's points follow the first
+  `(`, even after a colon.
+- Only the text before the first remark says whose turn it is, so `OPEN (help) please!` is a pinned
+  open turn. But `OPEN! help` isn't open, and is reported as someone who isn't a roommate.
+- In the current week, no tick or note can follow an unpinned `OPEN`, `OPEN, was Ben` or `-`.
 - A cell's remark stays in the cell when its name changes. A note is about the old holder, so it's
   kept with their name as a last remark: `Ben done (oven)` becomes `Clara (oven) (was Ben done)`.
-- A tick that's part of a listed name pins nothing.
-- The parts of a note that remarks divide are joined with spaces when it's kept. Only the text
-  before the first remark says whose turn it is, so `OPEN (help) please!` is a pinned open turn.
+  The parts of a note that remarks divide are joined with spaces.
 - So that a kept note stays one remark, each stray `)` in it gets a `(`, as in `((was Ben done 8))`,
   and a colon at its end gets a space. If it has a smiley, and a remark was left open, it goes first.
-- The file is refused if the `Balance:` line has anything before its `#` but a balance, since that
-  would be overwritten. The balance can be out of date, and name someone who isn't listed.
-- So that no line goes unread, the file is refused if one has a break in it other than LF or CR LF.
+
+### Names
 - Names ignore case. A name can't contain `| ! ( ) : , #`, a byte-order mark, or the words away,
-  moves, owes, open or -. An invisible letter, such as a Hangul filler, doesn't count as a letter.
-- A past or pinned cell can hold any text. In the current week, a tick or a note can follow the name
-  that a cell begins with, but not `OPEN`, `OPEN, was Ben` or `-`. Elsewhere, a name that isn't
-  listed is a mistake.
+  moves, owes, open or -. An invisible letter, such as a Hangul filler, isn't enough to make one.
+- A past or pinned cell can name someone who isn't listed. Elsewhere, that's a mistake.
 - Next to a name, letters and digits of any script count, and an accent is part of its letter. The
   apostrophes are `'` and `’`. A typeset hyphen is a hyphen, but a dash (`–`) isn't.
-- Weeks can start on any weekday, but can't overlap. A new heading row can change the chores.
+- A row's remark that names `Mei Lin` names `Mei` too, if both are roommates. Names aren't looked
+  for in the week's own cell, or in the remark of another turn.
+- A tick that's part of a listed name pins nothing.
+
+### Lines
+- A new heading row can change the chores.
 - A ruled line such as `|---|---|` isn't a row, so its bars aren't counted.
-- A chore or a favor is worth from 0 to 1,000,000 points.
+- So that no line goes unread, the file is refused if one has a break in it other than LF or CR LF.

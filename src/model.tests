@@ -1,4 +1,4 @@
-// A slow and plain mender, written from NOTES.md and the tickets, that the program has to agree
+// A slow and plain mender, written from README.md and NOTES.md, that the program has to agree
 // with. It tries every trade, and shares no code with the program.
 import ./household { Debt, Household, cell_count, first_day, label, names, week_count }
 
